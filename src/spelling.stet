@@ -1,0 +1,102 @@
+// Splits words into a language's spelling units: its letters, and the groups of letters, such as
+// ny, that it reads as one sound. Nothing here knows what a class has been taught, so a group can't
+// fall apart into its letters for a class that hasn't met it.
+import unicode
+
+// A letter or a group, in the form that `normalize` gives.
+pub type Unit = Text
+
+// Gives one form to all the ways of typing a spelling. Phones and word processors change the case,
+// compose accents differently, and curl the apostrophe of ng'.
+pub fn normalize(text: Str) -> Text {
+  unicode.nfc(unicode.lower(text)).replace("’", "'").replace("‘", "'").replace("ʼ", "'")
+}
+
+// All of a language's units, including any that no lesson teaches.
+pub type Alphabet { units: Set<Unit> = Set(), longest: Size = 0 }
+  claim every unit in @units { unit.size <= @longest }
+
+pub fn Alphabet.new() -> Alphabet { Alphabet {} }
+
+pub fn Alphabet.add(edit self, written: Str) {
+  unit = normalize(written)
+  @longest = max(@longest, unit.size)
+  @units.add(unit)
+}
+
+pub fn Alphabet.has(self, unit: Str) -> Bool { @units.has(unit) }
+
+fn Alphabet.has_between(self, letters: Str, start: Int, end: Int) -> Bool {
+  letters.slice(start, end) is some(unit) and @units.has(unit)
+}
+
+// Whether a cut at this byte would part any of the language's units, wherever that one starts.
+spec fn parts_a_unit(alphabet: Alphabet, letters: Str, cut: Int) -> Bool {
+  any start in 0..cut {
+    any end in cut + 1..=letters.size { alphabet.has_between(letters, start, end) }
+  }
+}
+
+fn Alphabet.may_cut(self, letters: Str, cut: Size) -> Bool {
+  claim result == (letters.is_boundary(cut) and not parts_a_unit(self, letters, cut))
+
+  for start in max(cut - @longest, 0)..cut {
+    invariant every earlier in 0..start {
+      every end in cut + 1..=letters.size { not @has_between(letters, earlier, end) }
+    }
+
+    for end in cut + 1..min(start + @longest, letters.size) + 1 {
+      invariant every earlier in cut + 1..end { not @has_between(letters, start, earlier) }
+
+      if @has_between(letters, start, end) { return false }
+    }
+  }
+
+  letters.is_boundary(cut)
+}
+
+pub type SpellingError =
+  | no_letters
+  | not_a_unit(Text)  // an unknown letter, or groups that overlap, as nn and ny do in nny
+
+// Cuts wherever that parts no unit. Taking the longest unit at each step wouldn't do: it would read
+// nny as nn and y, and so give it to a class that has never met ny.
+fn Alphabet.split(self, letters: Str) -> List<Unit> fails SpellingError {
+  // The pieces are units of the language, and they spell the word.
+  claim if succeeds {
+    result.join("") == letters and every unit in result { @has(unit) }
+  }
+
+  // No piece ends inside a group.
+  claim if succeeds {
+    every count in 1..=result.size {
+      not parts_a_unit(self, letters, result[..count].sum(unit => unit.size))
+    }
+  }
+
+  var units = List<Unit>(), start = 0
+  for cut in 1..letters.size + 1 {
+    invariant 0 <= start < cut and units.join("") == letters.bytes[..start]
+    invariant cut <= letters.size or start == letters.size
+
+    if not @may_cut(letters, cut) { continue }
+    piece = letters[start..cut]
+    if not @has(piece) { fail :not_a_unit(piece) }
+    units.push(piece)
+    start = cut
+  }
+
+  units
+}
+
+// `text` is what a teacher is sent, with the educator's capitals.
+pub type Word { pub readonly text: Text, pub readonly units: List<Unit> }
+
+// An educator writes a bar where letters that look like a group aren't one, as in n|nyo.
+pub fn Alphabet.read_word(self, written: Str) -> Word fails SpellingError {
+  var units = List<Unit>()
+  for letters in written.split('|') { units.append(@split(normalize(letters))) }
+
+  if units.is_empty() { fail :no_letters }
+  Word { text: written.replace("|", ""), units }
+}

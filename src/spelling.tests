@@ -1,0 +1,52 @@
+fn alphabet_of(units: Str) -> Alphabet {
+  var alphabet = Alphabet()
+  for unit in units.words() { alphabet.add(unit) }
+  alphabet
+}
+
+fn units_of(word: Str, units: Str = "a e o b g m n y ŋ é aa nn ny ng ng'") -> Text {
+  alphabet_of(units).read_word(word).units.join(" ")
+}
+
+test "a group is one unit only in a language that has it" {
+  expect units_of("nyama") == "ny a m a"
+  expect units_of("nyama", units: "a m n y") == "n y a m a"
+}
+
+test "a group inside a longer one gives way to it" {
+  expect units_of("ng'ombe") == "ng' o m b e"
+  expect units_of("ngoma") == "ng o m a"
+}
+
+test "groups that overlap are never guessed at" {
+  expect units_of("nnyo") fails :not_a_unit("nny")
+  expect units_of("n|nyo") == "n ny o"
+  expect units_of("nnyo", units: "o n y nn ny nny") == "nny o"
+}
+
+test "a bar parts a group, and isn't shown" {
+  word = alphabet_of("a m n y ny").read_word("Man|ya")
+  expect word.text == "Manya" and word.units == ["m", "a", "n", "y", "a"]
+}
+
+test "capitals, curled apostrophes and loose accents don't hide a unit" {
+  expect units_of(each("Nyama", "NYAMA", "nYama")) == "ny a m a"
+  expect units_of(each("ng’a", "ng‘a", "ngʼa")) == "ng' a"
+  expect units_of("Ŋe\u{301}") == "ŋ é"
+}
+
+test "a word with anything but the language's units is refused" {
+  expect units_of("max") fails :not_a_unit("x")
+  expect units_of("mañ") fails :not_a_unit("ñ")
+  expect units_of("n\u{200b}ya") fails :not_a_unit("\u{200b}")
+  expect units_of(each("", "|")) fails :no_letters
+}
+
+type Letter = a | n | y
+
+test "any word of known letters is split, with each ny whole" (letters: List<Letter>) {
+  written = "a" + letters.first_items(20).map(letter => letter.name).join("")
+  word = alphabet_of("a n y ny").read_word(written)
+  expect word.units.join("") == written
+  expect word.units.count(unit => unit == "ny") == written.count("ny")
+}
