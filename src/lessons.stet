@@ -1,8 +1,11 @@
 // Lessons, and which of them a class has covered.
+import ./spelling { Unit }
 
 pub type LessonNumber = Int where it >= 1
 
 pub fn parse_number(text: Str) -> LessonNumber? { LessonNumber.of(try text.parse_digits(10)) }
+
+pub data Lesson { number: LessonNumber, units: List<Unit> }
 
 pub data LessonRange { first: LessonNumber, last: LessonNumber } where first <= last
 

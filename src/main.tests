@@ -1,10 +1,20 @@
 // These tests run the real main on a simulated network and clock.
-import server/scenarios { checkpoint, send_sigterm, udp_connect_to, write_bytes }
+import server/scenarios {
+  CommandResult, checkpoint, run_command, send_sigterm, udp_connect_to, write_bytes,
+}
+import ./samples
 
 with scenarios
 
+const arguments: List<Str> = ["--listen", "127.0.0.1:8090", "--languages", "languages"]
+
 fn with_server(scenario: fn()) {
-  scenarios.run(main, settings: ["--listen", "127.0.0.1:8090"], scenario)
+  scenarios.run(
+    main,
+    settings: arguments,
+    files: [("languages/Lug.txt", samples.luganda), ("languages/README.md", "not a language")],
+    scenario,
+  )
 }
 
 // Returns an empty text if no reply comes.
@@ -27,10 +37,45 @@ test "a request that's too long is dropped, and not read in part" {
   })
 }
 
+test "a language is known by its file's name" {
+  with_server(() => {
+    expect ask("lug 1-3 x") == "Sorry: that language has no such sound"
+  })
+}
+
 test "the server stops cleanly when it's told to" {
   with_server(() => {
     since = checkpoint()
     send_sigterm()
     expect since.exit_codes() == [0]
   })
+}
+
+fn expect_no_start(files: [(Str, [u8])], stderr: Str) {
+  scenarios.run(main, autostart: false, files: files, () => {
+    expect run_command(arguments.join(" ")) == CommandResult { exit_code: 2, stderr }
+  })
+}
+
+test "the server doesn't start on a file with a mistake" {
+  expect_no_start(
+    [("languages/lug.txt", "units: a\nwords: ma")],
+    "lug.txt:2: 'ma' has 'm', which isn't listed under units\n"
+      + "words: mend the mistakes in lug.txt, and start again\n",
+  )
+}
+
+test "the server doesn't start unless teachers can name each language" {
+  expect_no_start(
+    [("languages/.lug.txt", "")],
+    "words: the folder has no language file, such as lug.txt\n",
+  )
+  expect_no_start(
+    [("languages/lug 2.txt", "")],
+    "words: the name of \"lug 2.txt\" has to be one word, for teachers to type\n",
+  )
+  expect_no_start(
+    [("languages/LUG.txt", ""), ("languages/lug.txt", "")],
+    "words: the language of lug.txt has another file too\n",
+  )
 }

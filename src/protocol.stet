@@ -1,15 +1,22 @@
 // What's said over the network: one line of text comes in, and at most one datagram goes back.
 import unicode
+import ./language { Language }
 import ./lessons { LessonRange }
+import ./spelling { Unit }
 
 pub const max_request_bytes = 512
 
-data Request { language: Text, covered: List<LessonRange>, sound: Text }
+// The keys are the names that teachers type, as `spelling.normalize` gives them.
+pub type Languages = Map<Text, Language>
+
+data Request { language: Text, covered: List<LessonRange>, sound: Unit }
 
 // No message repeats any of the request, so a forged one can't choose what its victim is sent.
 table Refusal      | message: Str {
   malformed        | "send language, lessons and sound, as in: lug 1-8 ny"
   unknown_language | "no such language here"
+  unknown_sound    | "that language has no such sound"
+  no_words         | "no word with that sound can be read yet. Name all lessons covered, as in 1-8"
 }
 
 const refusal_label = "Sorry: "
@@ -19,12 +26,14 @@ fn parse_request(line: Str) -> Request? {
   fields = unicode.words(line)
   [language, _, .., sound] = fields[..] else return none
   covered = try lessons.parse_ranges(fields[1..fields.size - 1].join(" "))
-  Request { language: unicode.lower(language), covered, sound: unicode.lower(sound) }
+  Request { language: spelling.normalize(language), covered, sound: spelling.normalize(sound) }
 }
 
-fn answer(line: Str) -> Text fails Refusal {
-  _ = parse_request(line) else fail :malformed
-  fail :unknown_language
+fn answer(languages: Languages, line: Str) -> Text fails Refusal {
+  request = parse_request(line) else fail :malformed
+  language = languages.get(request.language) else fail :unknown_language
+  if not language.alphabet.has(request.sound) { fail :unknown_sound }
+  fail :no_words
 }
 
 // Returns none for what no teacher would have typed, which includes this server's own replies. Two
@@ -35,7 +44,7 @@ fn typed_line(datagram: [u8]) -> Str? {
   line
 }
 
-pub fn reply_to(datagram: [u8]) -> Text? uses nothing {
+pub fn reply_to(languages: Languages, datagram: [u8]) -> Text? uses nothing {
   line = try typed_line(datagram)
-  answer(line) catch refusal { refusal_label + refusal.message }
+  answer(languages, line) catch refusal { refusal_label + refusal.message }
 }

@@ -5,10 +5,13 @@ test "a request may have the capitals and spaces that a phone adds" {
 }
 
 test "a request needs a language, lessons and a sound" {
-  expect answer(each("help", "lug ny", "lug 1-3", "lug ny 1-3", "lug 1-3 n y")) fails :malformed
+  expect answer(
+    Map(),
+    each("help", "lug ny", "lug 1-3", "lug ny 1-3", "lug 1-3 n y"),
+  ) fails :malformed
 }
 
 test "noise and refusals get no reply" {
-  expect reply_to(each("", " \r\n", "\0\u{1}\0\0", "two\nlines", "Sorry: no")) is none
-  expect reply_to([0xff, 0xfe]) is none
+  expect reply_to(Map(), each("", " \r\n", "\0\u{1}\0\0", "two\nlines", "Sorry: no")) is none
+  expect reply_to(Map(), [0xff, 0xfe]) is none
 }

@@ -59,6 +59,14 @@ pub type SpellingError =
   | no_letters
   | not_a_unit(Text)  // an unknown letter, or groups that overlap, as nn and ny do in nny
 
+pub fn SpellingError.advice(self) -> Text {
+  match self {
+    :no_letters => "has no letters"
+    :not_a_unit(piece) if piece.char_count() == 1 => "has '{piece}', which isn't listed under units"
+    :not_a_unit(piece) => "has groups that overlap in '{piece}': list it as a unit, or add a bar"
+  }
+}
+
 // Cuts wherever that parts no unit. Taking the longest unit at each step wouldn't do: it would read
 // nny as nn and y, and so give it to a class that has never met ny.
 fn Alphabet.split(self, letters: Str) -> List<Unit> fails SpellingError {

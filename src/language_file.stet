@@ -1,0 +1,119 @@
+// Reads the file that educators write for a language. README.md describes it.
+import unicode
+import ./language { Language }
+import ./lessons { Lesson, LessonNumber }
+import ./spelling { Unit, Word }
+
+pub data Mistake { line_number: Int, advice: Text }
+pub data Mistakes { all: List<Mistake> }
+
+type BadLine { advice: Text }
+
+// In "lesson 2: k u", the heading is ["lesson", "2"].
+type Line { number: Int, heading: List<Text>, body: Text }
+
+fn parse_line(number: Int, text: Str) -> Line? {
+  content = unicode.trim(text.cut('#').0)
+  if content.is_empty() { return none }
+  (heading, some(body)) = content.cut(':') else return Line { number, heading: [], body: content }
+  Line { number, heading: unicode.words(heading).map(word => unicode.lower(word)), body }
+}
+
+fn Line.lists_units(self) -> Bool { @heading == ["units"] }
+
+type Reader {
+  language: Language = Language {},
+  splits: Map<Text, List<Unit>> = Map(),  // how each spelling so far was split
+  listed: Set<List<Unit>> = Set(),        // the practice words so far
+}
+
+fn is_spelling_char(c: Char) -> Bool {
+  unicode.is_letter(c) or unicode.category(c).label.starts_with("M") or c is '\'' | '-'
+}
+
+// A stray comma has to be refused. With "ny," as the unit, ny would be split into n and y.
+fn Reader.add_units(edit self, body: Str) {
+  for written in unicode.words(body) {
+    if not spelling.normalize(written).char_list().all(is_spelling_char) {
+      fail BadLine { advice: "'{written}' can't be a unit: use letters, with spaces between units" }
+    }
+
+    @language.alphabet.add(written)
+  }
+}
+
+fn Reader.read_unit(self, written: Str) -> Unit {
+  unit = spelling.normalize(written)
+  if not @language.alphabet.has(unit) {
+    fail BadLine { advice: "'{written}' isn't listed under units" }
+  }
+
+  unit
+}
+
+// A bar that's left out of one copy of a word would change which class is sent that copy.
+fn Reader.read_word(edit self, written: Str) -> Word {
+  word = @language.alphabet.read_word(written) catch e {
+    fail BadLine { advice: "'{written}' {e.advice()}" }
+  }
+
+  earlier = @splits.get_or_insert(word.units.join(""), word.units)
+  if earlier != word.units {
+    fail BadLine {
+      advice: "'{written}' was split as {earlier.join("|")} before: use the same bars",
+    }
+  }
+
+  word
+}
+
+fn read_lesson_number(written: Str) -> LessonNumber {
+  lessons.parse_number(written) else fail BadLine { advice: "'{written}' isn't a lesson's number" }
+}
+
+fn Reader.add_lesson(edit self, number: LessonNumber, body: Str) {
+  if @language.lessons.any(lesson => lesson.number == number) {
+    fail BadLine { advice: "there's already a lesson {number}" }
+  }
+
+  units = unicode.words(body).map(written => @read_unit(written))
+  @language.lessons.push(Lesson { number, units })
+}
+
+fn Reader.add_words(edit self, body: Str) {
+  for written in unicode.words(body) {
+    word = @read_word(written)
+    if @listed.add(word.units) { @language.words.push(word) }
+  }
+}
+
+fn Reader.add_line(edit self, line: Line) {
+  match line.heading {
+    ["units"] => @add_units(line.body)
+    ["lesson", number] => @add_lesson(read_lesson_number(number), line.body)
+    ["words"] => @add_words(line.body)
+    else => fail BadLine { advice: "start the line with a heading, such as 'words:'" }
+  }
+}
+
+// Fails with the first mistake of each line that has any.
+pub fn parse(text: Str) -> Language fails Mistakes {
+  var lines = List<Line>()
+  for index, written in text.lines() {
+    if parse_line(index + 1, written) is some(line) { lines.push(line) }
+  }
+
+  // Units are read first, so that a group at the foot of the file applies to the words above it.
+  lines.sort_by(line => not line.lists_units())
+
+  var reader = Reader {}, mistakes = List<Mistake>()
+  for line in lines {
+    reader.add_line(line) catch e {
+      mistakes.push(Mistake { line_number: line.number, advice: e.advice })
+    }
+  }
+
+  if not mistakes.is_empty() { fail Mistakes { all: mistakes } }
+  reader.language.words.sort_by_int(word => word.units.size)
+  take reader.language
+}

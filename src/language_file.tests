@@ -1,0 +1,42 @@
+fn words_of(text: Str) -> List<Text> { parse(text).words.map(word => word.units.join("|")) }
+
+// Reads `lines` as what follows a first line of units.
+fn mistakes_in(lines: Str) -> List<Text> {
+  _ = parse("units: a o m n y nn ny\n{lines}") catch e {
+    return e.all.map(mistake => "{mistake.line_number}: {mistake.advice}")
+  }
+
+  []
+}
+
+test "a file may have comments, blank lines, capitals and what Windows adds" {
+  language = parse("\u{feff}# Test\r\nUnits: a NY\r\n\r\nLesson 2: Ny  # new\r\nlesson 3:\r\n")
+  expect language.lessons == [Lesson { number: 2, units: ["ny"] }, Lesson { number: 3, units: [] }]
+}
+
+test "a group applies to the words above it too" {
+  expect words_of("units: a n y\nwords: nya\nunits: ny") == ["ny|a"]
+}
+
+test "words are kept once, shortest first, and otherwise in the educator's order" {
+  expect words_of("units: a m n\nwords: mama na\nwords: ma Na") == ["n|a", "m|a", "m|a|m|a"]
+}
+
+test "every line with a mistake is reported" {
+  expect mistakes_in("words: max\nwords: nnyo\nlesson 1: ng\nlesson 0: a\nmama\nword: ma") == [
+    "2: 'max' has 'x', which isn't listed under units",
+    "3: 'nnyo' has groups that overlap in 'nny': list it as a unit, or add a bar",
+    "4: 'ng' isn't listed under units",
+    "5: '0' isn't a lesson's number",
+    "6: start the line with a heading, such as 'words:'",
+    "7: start the line with a heading, such as 'words:'",
+  ]
+}
+
+test "a slip that would make a sound count as taught is refused" {
+  expect mistakes_in("units: ng, mb")
+    == ["2: 'ng,' can't be a unit: use letters, with spaces between units"]
+  expect mistakes_in("lesson 1: a\nlesson 1: ny") == ["3: there's already a lesson 1"]
+  expect mistakes_in("words: man|ya\nwords: Manya")
+    == ["3: 'Manya' was split as m|a|n|y|a before: use the same bars"]
+}

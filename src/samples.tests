@@ -1,0 +1,11 @@
+// A small language for the tests. Its n and y are both taught before its ny.
+pub const luganda = """
+  units: a e i o u k l m n t y aa ny ng'
+  lesson 1: a aa m
+  lesson 2: e i t
+  lesson 3: l u
+  lesson 4: n y
+  lesson 5: ny
+  lesson 6: k o
+  words: ennyama maama tema lima luma nyama nyuma yala mala kola ng'ola
+  """
