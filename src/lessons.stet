@@ -1,5 +1,5 @@
 // Lessons, and which of them a class has covered.
-import ./spelling { Unit }
+import ./spelling { Unit, Word }
 
 pub type LessonNumber = Int where it >= 1
 
@@ -22,3 +22,28 @@ pub fn parse_ranges(text: Str) -> List<LessonRange>? {
 
   ranges
 }
+
+pub spec fn is_covered(lesson: Lesson, covered: [LessonRange]) -> Bool {
+  any range in covered { range.first <= lesson.number <= range.last }
+}
+
+pub spec fn is_taught(unit: Unit, lessons: [Lesson], covered: [LessonRange]) -> Bool {
+  any lesson in lessons { is_covered(lesson, covered) and lesson.units.has(unit) }
+}
+
+// What a class has learned.
+pub type Class { pub readonly units: Set<Unit> = Set() }
+
+pub fn Class.after(lessons: [Lesson], covered: [LessonRange]) -> Class {
+  claim every unit: Unit { result.units.has(unit) == is_taught(unit, lessons, covered) }
+
+  var class = Class {}
+  for lesson in lessons {
+    if not covered.any(range => range.first <= lesson.number <= range.last) { continue }
+    class.units.extend(lesson.units)
+  }
+
+  class
+}
+
+pub fn Class.can_sound_out(self, word: Word) -> Bool { word.units.all(unit => @units.has(unit)) }

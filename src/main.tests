@@ -1,6 +1,7 @@
 // These tests run the real main on a simulated network and clock.
+import tasks
 import server/scenarios {
-  CommandResult, checkpoint, run_command, send_sigterm, udp_connect_to, write_bytes,
+  CommandResult, checkpoint, kill, run_command, send_sigterm, start, udp_connect_to, write_bytes,
 }
 import ./samples
 
@@ -40,6 +41,26 @@ test "a request that's too long is dropped, and not read in part" {
 test "a language is known by its file's name" {
   with_server(() => {
     expect ask("lug 1-3 x") == "Sorry: that language has no such sound"
+  })
+}
+
+test "the same request gives the same exercise, after others and after a restart" {
+  with_server(() => {
+    first = ask("lug 1-5 ny")
+    expect first.starts_with("Words: nyama nyuma ennyama")
+    expect ask("lug 1 m") == "Words: maama"
+    expect ask("lug 1-5 ny", phone: "another") == first
+    kill()
+    start([])
+    expect ask("lug 1-5 ny") == first
+  })
+}
+
+test "teachers who ask at once each get their own class's exercise" {
+  requests = ["lug 1 m", "lug 1-2 t", "lug 1-6 k"]
+  with_server(() => {
+    replies = simulate(only: [], () => tasks.map_index(3, i => ask(requests[i], "phone-{i}")))
+    expect replies == ["Words: maama", "Words: tema", "Words: kola"]
   })
 }
 

@@ -1,7 +1,9 @@
 // What's said over the network: one line of text comes in, and at most one datagram goes back.
 import unicode
+import ./exercise
 import ./language { Language }
 import ./lessons { LessonRange }
+import ./reply { Refusal }
 import ./spelling { Unit }
 
 pub const max_request_bytes = 512
@@ -10,16 +12,6 @@ pub const max_request_bytes = 512
 pub type Languages = Map<Text, Language>
 
 data Request { language: Text, covered: List<LessonRange>, sound: Unit }
-
-// No message repeats any of the request, so a forged one can't choose what its victim is sent.
-table Refusal      | message: Str {
-  malformed        | "send language, lessons and sound, as in: lug 1-8 ny"
-  unknown_language | "no such language here"
-  unknown_sound    | "that language has no such sound"
-  no_words         | "no word with that sound can be read yet. Name all lessons covered, as in 1-8"
-}
-
-const refusal_label = "Sorry: "
 
 // Reads a line such as "lug 1-3, 5 ny". Phones often capitalize a message, so case is ignored.
 fn parse_request(line: Str) -> Request? {
@@ -33,18 +25,26 @@ fn answer(languages: Languages, line: Str) -> Text fails Refusal {
   request = parse_request(line) else fail :malformed
   language = languages.get(request.language) else fail :unknown_language
   if not language.alphabet.has(request.sound) { fail :unknown_sound }
-  fail :no_words
+  if request.covered.any(range => not language.reaches(range.last)) { fail :unknown_lesson }
+  chosen = exercise.choose(
+    language, request.covered, request.sound,
+  ) catch exercise.UntaughtSound(_) {
+    fail :untaught_sound
+  }
+
+  if chosen.is_empty() { fail :nothing_readable }
+  reply.of_exercise(chosen)
 }
 
 // Returns none for what no teacher would have typed, which includes this server's own replies. Two
 // servers that refused each other's refusals would never stop.
 fn typed_line(datagram: [u8]) -> Str? {
   line = unicode.trim(try datagram.utf8())
-  if line.is_empty() or line.has_controls() or line.starts_with(refusal_label) { return none }
+  if line.is_empty() or line.has_controls() or reply.is_reply(line) { return none }
   line
 }
 
 pub fn reply_to(languages: Languages, datagram: [u8]) -> Text? uses nothing {
   line = try typed_line(datagram)
-  answer(languages, line) catch refusal { refusal_label + refusal.message }
+  answer(languages, line) catch refusal { reply.of_refusal(refusal) }
 }

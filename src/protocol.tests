@@ -1,3 +1,10 @@
+import ./language_file
+import ./samples
+
+fn ask(line: Str) -> Text {
+  answer(Map.of_pairs([("lug", language_file.parse(samples.luganda))]), line)
+}
+
 test "a request may have the capitals and spaces that a phone adds" {
   plain = parse_request("lug 1-3,5 ny")
   expect plain?.language == "lug" and plain?.sound == "ny"
@@ -14,4 +21,16 @@ test "a request needs a language, lessons and a sound" {
 test "noise and refusals get no reply" {
   expect reply_to(Map(), each("", " \r\n", "\0\u{1}\0\0", "two\nlines", "Sorry: no")) is none
   expect reply_to(Map(), [0xff, 0xfe]) is none
+}
+
+test "a request that can't be met is told why" {
+  expect ask("ach 1-3 m") fails :unknown_language
+  expect ask("lug 1-3 ma") fails :unknown_sound
+  expect ask(each("lug 1-7 m", "lug 7,1 m", "lug 1-9223372036854775807 m")) fails :unknown_lesson
+  expect ask("lug 1-4 ny") fails :untaught_sound
+  expect ask("lug 5 ny") fails :nothing_readable
+}
+
+test "the same lessons give the same exercise, however they're listed" {
+  expect ask(each("lug 5,4,3,2,1 ny", "LUG 1-4, 2-5 Ny")) == ask("lug 1-5 ny")
 }

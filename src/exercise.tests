@@ -1,0 +1,36 @@
+import ./language_file
+import ./samples
+
+fn exercise_for(covered: Str, sound: Str, file: Str = samples.luganda) -> Exercise {
+  ranges = lessons.parse_ranges(covered) else panic("the test's lessons are malformed")
+  choose(language_file.parse(file), ranges, sound)
+}
+
+fn words_for(covered: Str, sound: Str) -> Text {
+  exercise_for(covered, sound).words.map(word => word.text).join(" ")
+}
+
+test "words grow with the lessons, up to the six shortest" {
+  expect words_for("1", "m") == "maama"
+  expect words_for("1-3", "m") == "maama tema lima luma mala"
+  expect words_for("1-6", "m") == "maama tema lima luma nyama nyuma"
+}
+
+test "a lesson that was skipped teaches nothing" {
+  expect words_for("1,3", "m") == "maama luma mala"
+  expect words_for("3", "l") == ""
+}
+
+test "knowing n and y isn't knowing ny" {
+  expect words_for("1-4", "u") == "luma"
+  expect words_for("1-5", "u") == "luma nyuma"
+  expect words_for("1-4", "ny") fails UntaughtSound {}
+}
+
+test "knowing ny isn't knowing n, and a word with ny isn't practice for y" {
+  expect words_for("1-3,5", "ny") == "nyama nyuma"
+  expect words_for("1-5", "ny") == "nyama nyuma ennyama"
+  expect words_for("1-5", "y") == "yala"
+}
+
+test "a unit that no lesson teaches is never sent" { expect words_for("1-6", "o") == "kola" }
