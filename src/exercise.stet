@@ -1,11 +1,12 @@
 // Chooses an exercise for a class.
 import ./language { Language }
 import ./lessons { Class, LessonRange, is_taught }
+import ./pairs { Pair, differ_by_one_unit }
 import ./spelling { Unit, Word }
 
 const max_words = 6
 
-pub data Exercise { words: List<Word> }
+pub data Exercise { words: List<Word>, pairs: List<Pair> }
 
 spec fn uses_taught_units(word: Word, language: Language, covered: [LessonRange]) -> Bool {
   every unit in word.units { is_taught(unit, language.lessons, covered) }
@@ -15,17 +16,13 @@ spec fn is_practice(word: Word, language: Language, covered: [LessonRange], soun
   word.units.has(sound) and uses_taught_units(word, language, covered)
 }
 
-fn practises(class: Class, sound: Unit, word: Word) -> Bool {
-  word.units.has(sound) and class.can_sound_out(word)
-}
-
 fn choose_words(words: [Word], class: Class, sound: Unit) -> List<Word> {
-  claim every word in result { words.has(word) and practises(class, sound, word) }
-  claim result.size == min(max_words, words.count(word => practises(class, sound, word)))
+  claim every word in result { words.has(word) and class.can_practise(sound, word) }
+  claim result.size == min(max_words, words.count(word => class.can_practise(sound, word)))
 
   var chosen = List<Word>()
   for word in words {
-    if chosen.size < max_words and practises(class, sound, word) { chosen.push(word) }
+    if chosen.size < max_words and class.can_practise(sound, word) { chosen.push(word) }
   }
 
   chosen
@@ -48,9 +45,23 @@ pub fn choose(language: Language, covered: [LessonRange], sound: Unit) -> Exerci
     every word in language.words { not is_practice(word, language, covered, sound) }
   }
 
+  // A pair is such a word, and another of taught units that differs from it by one.
+  claim if succeeds {
+    every pair in result.pairs {
+      language.words.has(pair.word)
+        and is_practice(pair.word, language, covered, sound)
+        and language.words.has(pair.partner)
+        and uses_taught_units(pair.partner, language, covered)
+        and differ_by_one_unit(pair.word, pair.partner)
+    }
+  }
+
   class = Class.after(language.lessons, covered)
   if not class.units.has(sound) { fail UntaughtSound {} }
-  Exercise { words: choose_words(language.words, class, sound) }
+  Exercise {
+    words: choose_words(language.words, class, sound),
+    pairs: pairs.choose(language.families, language.words, class, sound),
+  }
 }
 
 pub fn Exercise.is_empty(self) -> Bool { @words.is_empty() }

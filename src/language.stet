@@ -1,11 +1,13 @@
 // What the educators of one language have supplied.
 import ./lessons { Lesson, LessonNumber }
+import ./pairs { Family }
 import ./spelling { Alphabet, Word }
 
 pub data Language {
   alphabet: Alphabet = Alphabet(),
   lessons: List<Lesson> = [],
-  words: List<Word> = [],  // in the order that they're offered in
+  words: List<Word> = [],       // in the order that they're offered in
+  families: List<Family> = [],  // of `words`
 }
 
 // Whether the course runs as far as this lesson.

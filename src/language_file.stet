@@ -2,6 +2,7 @@
 import unicode
 import ./language { Language }
 import ./lessons { Lesson, LessonNumber }
+import ./pairs
 import ./spelling { Unit, Word }
 
 pub data Mistake { line_number: Int, advice: Text }
@@ -114,6 +115,8 @@ pub fn parse(text: Str) -> Language fails Mistakes {
   }
 
   if not mistakes.is_empty() { fail Mistakes { all: mistakes } }
-  reader.language.words.sort_by_int(word => word.units.size)
-  take reader.language
+  var language = take reader.language
+  language.words.sort_by_int(word => word.units.size)
+  language.families = pairs.find_families(language.words)
+  language
 }

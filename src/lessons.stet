@@ -47,3 +47,7 @@ pub fn Class.after(lessons: [Lesson], covered: [LessonRange]) -> Class {
 }
 
 pub fn Class.can_sound_out(self, word: Word) -> Bool { word.units.all(unit => @units.has(unit)) }
+
+pub fn Class.can_practise(self, sound: Unit, word: Word) -> Bool {
+  word.units.has(sound) and @can_sound_out(word)
+}

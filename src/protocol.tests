@@ -34,3 +34,7 @@ test "a request that can't be met is told why" {
 test "the same lessons give the same exercise, however they're listed" {
   expect ask(each("lug 5,4,3,2,1 ny", "LUG 1-4, 2-5 Ny")) == ask("lug 1-5 ny")
 }
+
+test "an exercise has a line for each of its parts" {
+  expect ask("lug 1-5 ny") == "Words: nyama nyuma ennyama\nPairs: nyuma/luma nyama/nyuma"
+}

@@ -4,6 +4,7 @@ import ./exercise { Exercise }
 // Every line of a reply begins with one of these.
 table Label | prefix: Str {
   words     | "Words: "
+  pairs     | "Pairs: "
   refusal   | "Sorry: "
 }
 
@@ -21,6 +22,17 @@ pub table Refusal  | message: Str {
 
 pub fn of_refusal(refusal: Refusal) -> Text { Label.refusal.prefix + refusal.message }
 
+// A line with no items is left out.
+fn add_line(edit text: Text, label: Label, items: [Text]) {
+  if items.is_empty() { return }
+  if not text.is_empty() { text.add("\n") }
+  text.add(label.prefix)
+  text.add(items.join(" "))
+}
+
 pub fn of_exercise(exercise: Exercise) -> Text {
-  Label.words.prefix + exercise.words.map(word => word.text).join(" ")
+  var text = ""
+  add_line(edit text, :words, exercise.words.map(word => word.text))
+  add_line(edit text, :pairs, exercise.pairs.map(pair => pair.word.text + "/" + pair.partner.text))
+  text
 }

@@ -100,6 +100,8 @@ fn Alphabet.split(self, letters: Str) -> List<Unit> fails SpellingError {
 // `text` is what a teacher is sent, with the educator's capitals.
 pub type Word { pub readonly text: Text, pub readonly units: List<Unit> }
 
+pub fn Word.count(self, sound: Unit) -> Size { @units.count(unit => unit == sound) }
+
 // An educator writes a bar where letters that look like a group aren't one, as in n|nyo.
 pub fn Alphabet.read_word(self, written: Str) -> Word fails SpellingError {
   var units = List<Unit>()

@@ -1,0 +1,38 @@
+import ./language_file
+import ./lessons { LessonRange }
+
+// The class knows every unit but o and ng.
+fn pairs_for(sound: Str, words: Str) -> Text {
+  known = "a e i u k l m n g t y aa ny '"
+  language = language_file.parse("units: o ng {known}\nlesson 1: {known}\nwords: {words}")
+  class = Class.after(language.lessons, [LessonRange { first: 1, last: 1 }])
+  choose(language.families, language.words, class, sound)
+    .map(pair => "{pair.word.text}/{pair.partner.text}")
+    .join(" ")
+}
+
+test "a pair differs by one sound, however many letters that takes" {
+  expect pairs_for("ny", "luma nyuma") == "nyuma/luma"
+  expect pairs_for("aa", "mala maala") == "maala/mala"
+}
+
+test "words that differ by one letter but two sounds aren't a pair" {
+  expect pairs_for("a", "anya amya anta") == ""
+}
+
+test "a word isn't paired with itself, a longer word, or one with two other sounds" {
+  expect pairs_for("m", "lima Lima limaka tema") == ""
+}
+
+test "an apostrophe isn't a sound" { expect pairs_for("t", "nta n'a") == "" }
+
+test "both words of a pair have to be readable" {
+  expect pairs_for("m", "mala ngala molo mola") == ""
+  expect pairs_for("m", "mala ngala kala") == "mala/kala"
+}
+
+test "pairs that contrast the sound come first, and there are at most three" {
+  expect pairs_for("ny", "nyama nyuma luma") == "nyuma/luma nyama/nyuma"
+  expect pairs_for("m", "mala mata mama") == "mama/mala"
+  expect pairs_for("m", "ma me mi mu ta te ti tu") == "ma/ta me/te mi/ti"
+}
