@@ -1,12 +1,12 @@
 // Chooses an exercise for a class.
-import ./language { Language }
-import ./lessons { Class, LessonRange, is_taught }
+import ./language { Language, Sentence }
+import ./lessons { Class, LessonRange, is_taught, is_taught_by_sight }
 import ./pairs { Pair, differ_by_one_unit }
 import ./spelling { Unit, Word }
 
 const max_words = 6
 
-pub data Exercise { words: List<Word>, pairs: List<Pair> }
+pub data Exercise { words: List<Word>, pairs: List<Pair>, sentence: Sentence? }
 
 spec fn uses_taught_units(word: Word, language: Language, covered: [LessonRange]) -> Bool {
   every unit in word.units { is_taught(unit, language.lessons, covered) }
@@ -14,6 +14,21 @@ spec fn uses_taught_units(word: Word, language: Language, covered: [LessonRange]
 
 spec fn is_practice(word: Word, language: Language, covered: [LessonRange], sound: Unit) -> Bool {
   word.units.has(sound) and uses_taught_units(word, language, covered)
+}
+
+spec fn is_readable(word: Word, language: Language, covered: [LessonRange]) -> Bool {
+  uses_taught_units(word, language, covered)
+    or is_taught_by_sight(word.units, language.lessons, covered)
+}
+
+spec fn qualifies(
+  sentence: Sentence,
+  language: Language,
+  covered: [LessonRange],
+  sound: Unit,
+) -> Bool {
+  every word in sentence.words { is_readable(word, language, covered) }
+    and any word in sentence.words { is_practice(word, language, covered, sound) }
 }
 
 fn choose_words(words: [Word], class: Class, sound: Unit) -> List<Word> {
@@ -26,6 +41,31 @@ fn choose_words(words: [Word], class: Class, sound: Unit) -> List<Word> {
   }
 
   chosen
+}
+
+fn suits(sentence: Sentence, class: Class, sound: Unit) -> Bool {
+  sentence.words.all(word => class.can_read(word))
+    and sentence.words.any(word => class.can_practise(sound, word))
+}
+
+// Takes the sentence with the most words that practise the sound, and the earliest in a tie.
+fn choose_sentence(sentences: [Sentence], class: Class, sound: Unit) -> Sentence? {
+  claim if result is some(chosen) { sentences.has(chosen) and suits(chosen, class, sound) }
+  claim if result is none {
+    every sentence in sentences { not suits(sentence, class, sound) }
+  }
+
+  var best: Sentence? = none, most_practice = 0
+  for sentence in sentences {
+    if not suits(sentence, class, sound) { continue }
+    practice = sentence.words.count(word => class.can_practise(sound, word))
+    if best is none or practice > most_practice {
+      best = sentence
+      most_practice = practice
+    }
+  }
+
+  best
 }
 
 pub data UntaughtSound {}
@@ -56,12 +96,21 @@ pub fn choose(language: Language, covered: [LessonRange], sound: Unit) -> Exerci
     }
   }
 
+  // A sentence is sent if one qualifies, and never one that doesn't.
+  claim if succeeds {
+    match result.sentence {
+      some(sent) => language.sentences.has(sent) and qualifies(sent, language, covered, sound)
+      none => every other in language.sentences { not qualifies(other, language, covered, sound) }
+    }
+  }
+
   class = Class.after(language.lessons, covered)
   if not class.units.has(sound) { fail UntaughtSound {} }
   Exercise {
     words: choose_words(language.words, class, sound),
     pairs: pairs.choose(language.families, language.words, class, sound),
+    sentence: choose_sentence(language.sentences, class, sound),
   }
 }
 
-pub fn Exercise.is_empty(self) -> Bool { @words.is_empty() }
+pub fn Exercise.is_empty(self) -> Bool { @words.is_empty() and @sentence is none }

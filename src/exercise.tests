@@ -34,3 +34,33 @@ test "knowing ny isn't knowing n, and a word with ny isn't practice for y" {
 }
 
 test "a unit that no lesson teaches is never sent" { expect words_for("1-6", "o") == "kola" }
+
+fn sentence_for(covered: Str, sound: Str, file: Str = samples.luganda) -> Text? {
+  exercise_for(covered, sound, file).sentence?.text
+}
+
+test "a sentence needs every word to be readable, and one to have the sound" {
+  expect sentence_for("1-2", "m") is none
+  expect sentence_for("1-3", "m") == "Maama alima."
+  expect sentence_for("1-3", "u") is none
+}
+
+test "the sentence with the most practice is chosen" {
+  expect sentence_for("1-4", "t") == "Maama ne taata."
+  expect sentence_for("1-5", "t") == "Taata atema ennyama."
+}
+
+test "a sight word counts only once its own lesson is covered" {
+  expect sentence_for("1-2,5-6", "t") is none
+  expect sentence_for("1-3", "t") == "Maama ne taata."
+}
+
+test "a sight word doesn't teach its units, and isn't practice for them" {
+  expect sentence_for("1-3", "n") fails UntaughtSound {}
+  expect sentence_for("1-3", "e") is none
+}
+
+test "a sight word is matched whole, with or without a capital" {
+  file = "units: a e m n\nlesson 1: a m\nsight 1: ne\nsentence: Nene ma.\nsentence: Ne ma."
+  expect sentence_for("1", "m", file) == "Ne ma."
+}

@@ -3,11 +3,15 @@ import ./lessons { Lesson, LessonNumber }
 import ./pairs { Family }
 import ./spelling { Alphabet, Word }
 
+// `text` is the words with their punctuation.
+pub data Sentence { text: Text, words: List<Word> }
+
 pub data Language {
   alphabet: Alphabet = Alphabet(),
   lessons: List<Lesson> = [],
   words: List<Word> = [],       // in the order that they're offered in
   families: List<Family> = [],  // of `words`
+  sentences: List<Sentence> = [],
 }
 
 // Whether the course runs as far as this lesson.

@@ -1,9 +1,9 @@
 // Reads the file that educators write for a language. README.md describes it.
 import unicode
-import ./language { Language }
+import ./language { Language, Sentence }
 import ./lessons { Lesson, LessonNumber }
 import ./pairs
-import ./spelling { Unit, Word }
+import ./spelling { Spelling, Unit, Word }
 
 pub data Mistake { line_number: Int, advice: Text }
 pub data Mistakes { all: List<Mistake> }
@@ -24,8 +24,8 @@ fn Line.lists_units(self) -> Bool { @heading == ["units"] }
 
 type Reader {
   language: Language = Language {},
-  splits: Map<Text, List<Unit>> = Map(),  // how each spelling so far was split
-  listed: Set<List<Unit>> = Set(),        // the practice words so far
+  splits: Map<Text, Spelling> = Map(),  // how each spelling so far was split
+  listed: Set<Spelling> = Set(),        // the practice words so far
 }
 
 fn is_spelling_char(c: Char) -> Bool {
@@ -88,11 +88,38 @@ fn Reader.add_words(edit self, body: Str) {
   }
 }
 
+fn Reader.add_sight_words(edit self, number: LessonNumber, body: Str) {
+  spellings = unicode.words(body).map(written => @read_word(written).units)
+  edit lesson = @language.lessons.first_where(each => each.number == number)
+    else fail BadLine { advice: "there's no lesson {number} above this line" }
+  lesson.sight_words.append(spellings)
+}
+
+// Anything else in a sentence, such as a digit, has to be read, and so is held to be part of a
+// word.
+fn is_punctuation(c: Char) -> Bool {
+  c is '.' | ',' | '!' | '?' | ';' | ':' | '"' | '“' | '”' | '(' | ')' | '…'
+}
+
+fn Reader.add_sentence(edit self, body: Str) {
+  tokens = unicode.words(body)
+  var words = List<Word>()
+  for token in tokens {
+    written = unicode.trim_where(token, is_punctuation)
+    if not written.is_empty() { words.push(@read_word(written)) }
+  }
+
+  if words.is_empty() { fail BadLine { advice: "the sentence has no words" } }
+  @language.sentences.push(Sentence { text: tokens.join(" ").replace("|", ""), words })
+}
+
 fn Reader.add_line(edit self, line: Line) {
   match line.heading {
     ["units"] => @add_units(line.body)
     ["lesson", number] => @add_lesson(read_lesson_number(number), line.body)
+    ["sight", number] => @add_sight_words(read_lesson_number(number), line.body)
     ["words"] => @add_words(line.body)
+    ["sentence"] => @add_sentence(line.body)
     else => fail BadLine { advice: "start the line with a heading, such as 'words:'" }
   }
 }

@@ -40,3 +40,21 @@ test "a slip that would make a sound count as taught is refused" {
   expect mistakes_in("words: man|ya\nwords: Manya")
     == ["3: 'Manya' was split as m|a|n|y|a before: use the same bars"]
 }
+
+test "a sentence keeps its capitals and punctuation, and loses its bars" {
+  sentence = parse("units: a m n y ny\nsentence:  “Man|ya,  nya !”").sentences[0]
+  expect sentence.text == "“Manya, nya !”"
+  expect sentence.words.map(word => word.units.join("|")) == ["m|a|n|y|a", "ny|a"]
+}
+
+test "nothing in a sentence escapes being checked" {
+  expect mistakes_in("sentence: Ma 2.\nsentence: Ma,ma\nsentence: ...") == [
+    "2: '2' has '2', which isn't listed under units",
+    "3: 'Ma,ma' has ',', which isn't listed under units",
+    "4: the sentence has no words",
+  ]
+}
+
+test "a sight word belongs to a lesson" {
+  expect mistakes_in("lesson 1: a\nsight 2: ma") == ["3: there's no lesson 2 above this line"]
+}

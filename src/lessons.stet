@@ -1,11 +1,11 @@
 // Lessons, and which of them a class has covered.
-import ./spelling { Unit, Word }
+import ./spelling { Spelling, Unit, Word }
 
 pub type LessonNumber = Int where it >= 1
 
 pub fn parse_number(text: Str) -> LessonNumber? { LessonNumber.of(try text.parse_digits(10)) }
 
-pub data Lesson { number: LessonNumber, units: List<Unit> }
+pub data Lesson { number: LessonNumber, units: List<Unit>, sight_words: List<Spelling> = [] }
 
 pub data LessonRange { first: LessonNumber, last: LessonNumber } where first <= last
 
@@ -31,22 +31,37 @@ pub spec fn is_taught(unit: Unit, lessons: [Lesson], covered: [LessonRange]) -> 
   any lesson in lessons { is_covered(lesson, covered) and lesson.units.has(unit) }
 }
 
+pub spec fn is_taught_by_sight(word: Spelling, lessons: [Lesson], covered: [LessonRange]) -> Bool {
+  any lesson in lessons { is_covered(lesson, covered) and lesson.sight_words.has(word) }
+}
+
 // What a class has learned.
-pub type Class { pub readonly units: Set<Unit> = Set() }
+pub type Class {
+  pub readonly units: Set<Unit> = Set(),
+  pub readonly sight_words: Set<Spelling> = Set(),
+}
 
 pub fn Class.after(lessons: [Lesson], covered: [LessonRange]) -> Class {
   claim every unit: Unit { result.units.has(unit) == is_taught(unit, lessons, covered) }
+  claim every word: Spelling {
+    result.sight_words.has(word) == is_taught_by_sight(word, lessons, covered)
+  }
 
   var class = Class {}
   for lesson in lessons {
     if not covered.any(range => range.first <= lesson.number <= range.last) { continue }
     class.units.extend(lesson.units)
+    class.sight_words.extend(lesson.sight_words)
   }
 
   class
 }
 
 pub fn Class.can_sound_out(self, word: Word) -> Bool { word.units.all(unit => @units.has(unit)) }
+
+pub fn Class.can_read(self, word: Word) -> Bool {
+  @can_sound_out(word) or @sight_words.has(word.units)
+}
 
 pub fn Class.can_practise(self, sound: Unit, word: Word) -> Bool {
   word.units.has(sound) and @can_sound_out(word)

@@ -60,7 +60,7 @@ test "teachers who ask at once each get their own class's exercise" {
   requests = ["lug 1 m", "lug 1-2 t", "lug 1-6 k"]
   with_server(() => {
     replies = simulate(only: [], () => tasks.map_index(3, i => ask(requests[i], "phone-{i}")))
-    expect replies == ["Words: maama", "Words: tema", "Words: kola"]
+    expect replies == ["Words: maama", "Words: tema", "Words: kola\nSentence: Maama ne Kato."]
   })
 }
 

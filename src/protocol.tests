@@ -36,5 +36,10 @@ test "the same lessons give the same exercise, however they're listed" {
 }
 
 test "an exercise has a line for each of its parts" {
-  expect ask("lug 1-5 ny") == "Words: nyama nyuma ennyama\nPairs: nyuma/luma nyama/nyuma"
+  expect ask("lug 1-5 ny")
+    == "Words: nyama nyuma ennyama\nPairs: nyuma/luma nyama/nyuma\nSentence: Taata atema ennyama."
+}
+
+test "a sentence is sent even if no listed word is readable" {
+  expect ask("lug 1-4 n") == "Sentence: Maama ne taata."
 }

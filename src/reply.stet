@@ -5,6 +5,7 @@ import ./exercise { Exercise }
 table Label | prefix: Str {
   words     | "Words: "
   pairs     | "Pairs: "
+  sentence  | "Sentence: "
   refusal   | "Sorry: "
 }
 
@@ -34,5 +35,6 @@ pub fn of_exercise(exercise: Exercise) -> Text {
   var text = ""
   add_line(edit text, :words, exercise.words.map(word => word.text))
   add_line(edit text, :pairs, exercise.pairs.map(pair => pair.word.text + "/" + pair.partner.text))
+  if exercise.sentence is some(sentence) { add_line(edit text, :sentence, [sentence.text]) }
   text
 }

@@ -4,8 +4,13 @@ pub const luganda = """
   lesson 1: a aa m
   lesson 2: e i t
   lesson 3: l u
+  sight 3: ne
   lesson 4: n y
   lesson 5: ny
   lesson 6: k o
   words: ennyama maama tema lima luma nyama nyuma yala mala kola ng'ola
+  sentence: Maama alima.
+  sentence: Maama ne Kato.
+  sentence: Maama ne taata.
+  sentence: Taata atema ennyama.
   """

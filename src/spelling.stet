@@ -6,6 +6,8 @@ import unicode
 // A letter or a group, in the form that `normalize` gives.
 pub type Unit = Text
 
+pub type Spelling = List<Unit>
+
 // Gives one form to all the ways of typing a spelling. Phones and word processors change the case,
 // compose accents differently, and curl the apostrophe of ng'.
 pub fn normalize(text: Str) -> Text {
@@ -69,7 +71,7 @@ pub fn SpellingError.advice(self) -> Text {
 
 // Cuts wherever that parts no unit. Taking the longest unit at each step wouldn't do: it would read
 // nny as nn and y, and so give it to a class that has never met ny.
-fn Alphabet.split(self, letters: Str) -> List<Unit> fails SpellingError {
+fn Alphabet.split(self, letters: Str) -> Spelling fails SpellingError {
   // The pieces are units of the language, and they spell the word.
   claim if succeeds {
     result.join("") == letters and every unit in result { @has(unit) }
@@ -98,7 +100,7 @@ fn Alphabet.split(self, letters: Str) -> List<Unit> fails SpellingError {
 }
 
 // `text` is what a teacher is sent, with the educator's capitals.
-pub type Word { pub readonly text: Text, pub readonly units: List<Unit> }
+pub type Word { pub readonly text: Text, pub readonly units: Spelling }
 
 pub fn Word.count(self, sound: Unit) -> Size { @units.count(unit => unit == sound) }
 
