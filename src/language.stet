@@ -3,8 +3,13 @@ import ./lessons { Lesson, LessonNumber }
 import ./pairs { Family }
 import ./spelling { Alphabet, Word }
 
+// A reply has room for a word, a pair and a sentence, each at its longest.
+pub const max_sentence_bytes = 128
+
+pub type SentenceText = Text where it.size <= max_sentence_bytes
+
 // `text` is the words with their punctuation.
-pub data Sentence { text: Text, words: List<Word> }
+pub data Sentence { text: SentenceText, words: List<Word> }
 
 pub data Language {
   alphabet: Alphabet = Alphabet(),

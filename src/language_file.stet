@@ -1,6 +1,6 @@
 // Reads the file that educators write for a language. README.md describes it.
 import unicode
-import ./language { Language, Sentence }
+import ./language { Language, Sentence, SentenceText, max_sentence_bytes }
 import ./lessons { Lesson, LessonNumber }
 import ./pairs
 import ./spelling { Spelling, Unit, Word }
@@ -103,6 +103,10 @@ fn is_punctuation(c: Char) -> Bool {
 
 fn Reader.add_sentence(edit self, body: Str) {
   tokens = unicode.words(body)
+  text = SentenceText.of(tokens.join(" ").replace("|", "")) else fail BadLine {
+    advice: "the sentence is too long for a reply: the most is {max_sentence_bytes} bytes",
+  }
+
   var words = List<Word>()
   for token in tokens {
     written = unicode.trim_where(token, is_punctuation)
@@ -110,7 +114,7 @@ fn Reader.add_sentence(edit self, body: Str) {
   }
 
   if words.is_empty() { fail BadLine { advice: "the sentence has no words" } }
-  @language.sentences.push(Sentence { text: tokens.join(" ").replace("|", ""), words })
+  @language.sentences.push(Sentence { text, words })
 }
 
 fn Reader.add_line(edit self, line: Line) {

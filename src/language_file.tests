@@ -58,3 +58,13 @@ test "nothing in a sentence escapes being checked" {
 test "a sight word belongs to a lesson" {
   expect mistakes_in("lesson 1: a\nsight 2: ma") == ["3: there's no lesson 2 above this line"]
 }
+
+test "what's too long to send is refused, and not cut" {
+  word = "ma".repeat(16)
+  sentence = "ma ".repeat(42) + "ma"
+  expect mistakes_in("words: {word}\nsentence: {sentence}").is_empty()
+  expect mistakes_in("words: {word}m\nsentence: {sentence}.") == [
+    "2: '{word}m' is too long for a reply: the most is 32 bytes",
+    "3: the sentence is too long for a reply: the most is 128 bytes",
+  ]
+}

@@ -44,7 +44,10 @@ fn typed_line(datagram: [u8]) -> Str? {
   line
 }
 
+// With no ports, this can't see the time or earlier requests, so a request always gets one answer.
 pub fn reply_to(languages: Languages, datagram: [u8]) -> Text? uses nothing {
+  claim if result is some(text) { text.size <= 256 }
+
   line = try typed_line(datagram)
   answer(languages, line) catch refusal { reply.of_refusal(refusal) }
 }

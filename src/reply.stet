@@ -1,6 +1,8 @@
 // The text that a teacher is sent.
 import ./exercise { Exercise }
 
+const max_bytes = 256
+
 // Every line of a reply begins with one of these.
 table Label | prefix: Str {
   words     | "Words: "
@@ -31,10 +33,38 @@ fn add_line(edit text: Text, label: Label, items: [Text]) {
   text.add(items.join(" "))
 }
 
-pub fn of_exercise(exercise: Exercise) -> Text {
+fn lay_out(exercise: Exercise) -> Text {
+  claim if exercise.words.size <= 1 and exercise.pairs.size <= 1 { result.size <= max_bytes }
+
   var text = ""
   add_line(edit text, :words, exercise.words.map(word => word.text))
   add_line(edit text, :pairs, exercise.pairs.map(pair => pair.word.text + "/" + pair.partner.text))
   if exercise.sentence is some(sentence) { add_line(edit text, :sentence, [sentence.text]) }
   text
+}
+
+// Leaves out whole words and pairs, from the end of the longer list, until the rest fit.
+fn fit(take exercise: Exercise) -> Exercise {
+  claim lay_out(result).size <= max_bytes
+  claim result.words == (old exercise.words).first_items(max(result.words.size, 1))
+  claim result.pairs == (old exercise.pairs).first_items(max(result.pairs.size, 1))
+  claim result.sentence == old exercise.sentence
+
+  while lay_out(exercise).size > max_bytes {
+    decreases exercise.words.size + exercise.pairs.size
+
+    if exercise.words.size > exercise.pairs.size {
+      _ = exercise.words.pop()
+    } else {
+      _ = exercise.pairs.pop()
+    }
+  }
+
+  exercise
+}
+
+pub fn of_exercise(take exercise: Exercise) -> Text {
+  claim result.size <= max_bytes
+
+  lay_out(fit(exercise))
 }

@@ -8,6 +8,11 @@ pub type Unit = Text
 
 pub type Spelling = List<Unit>
 
+// A reply has room for a word, a pair and a sentence, each at its longest.
+pub const max_word_bytes = 32
+
+pub type WordText = Text where it.size <= max_word_bytes
+
 // Gives one form to all the ways of typing a spelling. Phones and word processors change the case,
 // compose accents differently, and curl the apostrophe of ng'.
 pub fn normalize(text: Str) -> Text {
@@ -59,11 +64,13 @@ fn Alphabet.may_cut(self, letters: Str, cut: Size) -> Bool {
 
 pub type SpellingError =
   | no_letters
+  | too_long
   | not_a_unit(Text)  // an unknown letter, or groups that overlap, as nn and ny do in nny
 
 pub fn SpellingError.advice(self) -> Text {
   match self {
     :no_letters => "has no letters"
+    :too_long => "is too long for a reply: the most is {max_word_bytes} bytes"
     :not_a_unit(piece) if piece.char_count() == 1 => "has '{piece}', which isn't listed under units"
     :not_a_unit(piece) => "has groups that overlap in '{piece}': list it as a unit, or add a bar"
   }
@@ -100,15 +107,16 @@ fn Alphabet.split(self, letters: Str) -> Spelling fails SpellingError {
 }
 
 // `text` is what a teacher is sent, with the educator's capitals.
-pub type Word { pub readonly text: Text, pub readonly units: Spelling }
+pub type Word { pub readonly text: WordText, pub readonly units: Spelling }
 
 pub fn Word.count(self, sound: Unit) -> Size { @units.count(unit => unit == sound) }
 
 // An educator writes a bar where letters that look like a group aren't one, as in n|nyo.
 pub fn Alphabet.read_word(self, written: Str) -> Word fails SpellingError {
+  text = WordText.of(written.replace("|", "")) else fail :too_long
   var units = List<Unit>()
   for letters in written.split('|') { units.append(@split(normalize(letters))) }
 
   if units.is_empty() { fail :no_letters }
-  Word { text: written.replace("|", ""), units }
+  Word { text, units }
 }
