@@ -1,19 +1,27 @@
-// words --listen HOST:PORT --languages FOLDER
+// words --listen HOST:PORT --languages FOLDER [--per-minute N]
 //
 // A UDP server that sends teachers reading exercises, made only of what their class has learned.
 
+import addr
 import cli
 import io
 import net
 import serving
 import tasks
+import server/rate
 import ./loading
 import ./protocol { Languages }
 
+type PerMinute = Int where 1 <= it <= 100_000_000
+
 data Options is cli.Cli {
-  listen: net.Address,  // where teachers send their requests
-  languages: cli.File,  // the folder that has NAME.txt for each language
+  listen: net.Address,          // where teachers send their requests
+  languages: cli.File,          // the folder that has NAME.txt for each language
+  per_minute: PerMinute = 120,  // the most requests that one address may make in a minute
 }
+
+// Whatever arrives, nothing large is sent back.
+claim before Udp.reply(_, _, bytes) { bytes.size <= 256 }
 
 data Datagram { sender: net.Peer, bytes: List<u8> }
 
@@ -26,7 +34,19 @@ fn receive(socket: net.Socket) -> tasks.Next<Datagram> {
   }
 }
 
-fn respond(socket: net.Socket, languages: Languages, datagram: Datagram) {
+// One subscriber has a single IPv4 address, or a whole IPv6 /64.
+fn subscriber(address: addr.Addr) -> Text {
+  match address.unmapped() {
+    :v4(bits) => "v4 {bits}"
+    :v6(network, _) => "v6 {network}"
+  }
+}
+
+// A sender's address can be forged, and a reply is larger than its request. So a request that's
+// over the limit gets no reply at all, or anyone could use up a teacher's data.
+fn respond(socket: net.Socket, languages: Languages, limit: rate.Rate, datagram: Datagram) {
+  sender = datagram.sender.endpoint() else panic("a UDP sender has an address")
+  if not rate.spend(limit, subscriber(sender.address), 1) { return }
   reply = protocol.reply_to(languages, datagram.bytes) else return
 
   // A reply that can't be sent is like one that the network loses: the teacher asks again.
@@ -35,11 +55,11 @@ fn respond(socket: net.Socket, languages: Languages, datagram: Datagram) {
 
 type Ending = told_to_stop | socket_failed
 
-fn serve(socket: net.Socket, languages: Languages) -> Ending {
+fn serve(socket: net.Socket, languages: Languages, limit: rate.Rate) -> Ending {
   tasks.workers<Datagram>(
     limits: tasks.request_limits,
     () => receive(socket),
-    datagram => respond(socket, languages, datagram),
+    datagram => respond(socket, languages, limit, datagram),
   )
   if tasks.is_canceled() { :told_to_stop } else { :socket_failed }
 }
@@ -52,8 +72,12 @@ fn main() -> u8 {
     return io.report(1, "words: {e}")
   }
 
+  limit = rate.Rate { name: "requests", n: options.per_minute, per: 1m }
   Console.line("listening on {options.listen}")
-  match tasks.cancel_when(() => serve(socket, languages), () => { _ = Signal.wait_for_term() }) {
+  match tasks.cancel_when(
+    () => serve(socket, languages, limit),
+    () => { _ = Signal.wait_for_term() },
+  ) {
     :told_to_stop => 0
     :socket_failed => io.report(1, "words: the socket failed")
   }

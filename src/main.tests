@@ -1,7 +1,8 @@
 // These tests run the real main on a simulated network and clock.
 import tasks
 import server/scenarios {
-  CommandResult, checkpoint, kill, run_command, send_sigterm, start, udp_connect_to, write_bytes,
+  CommandResult, checkpoint, kill, run_command, send_sigterm, start, udp_connect_to, wait,
+  write_bytes,
 }
 import ./samples
 
@@ -62,6 +63,23 @@ test "teachers who ask at once each get their own class's exercise" {
     replies = simulate(only: [], () => tasks.map_index(3, i => ask(requests[i], "phone-{i}")))
     expect replies == ["Words: maama", "Words: tema", "Words: kola\nSentence: Maama ne Kato."]
   })
+}
+
+test "an address gets 120 replies in a minute, from whatever ports" {
+  with_server(() => {
+    for i in 0..120 { expect ask("lug 1 m", "phone-{i % 3}") == "Words: maama" }
+    expect ask("lug 1 m", "another") == ""
+    wait(1m)
+    expect ask("lug 1 m") == "Words: maama"
+  })
+}
+
+fn subscriber_at(address: Str) -> Text? { subscriber(try addr.parse(address)) }
+
+test "subscribers are counted apart" {
+  expect subscriber_at("::ffff:192.0.2.1") != subscriber_at("::ffff:192.0.2.2")
+  expect subscriber_at("2001:db8::1") != subscriber_at("2001:db8:0:1::1")
+  expect subscriber_at("2001:db8::1") == subscriber_at("2001:db8::2")
 }
 
 test "the server stops cleanly when it's told to" {
