@@ -1,7 +1,7 @@
 // What the educators of one language have supplied.
 import ./lessons { Lesson, LessonNumber }
 import ./pairs { Family }
-import ./spelling { Alphabet, Word }
+import ./spelling { Alphabet, Unit, Word }
 
 // A reply has room for a word, a pair and a sentence, each at its longest.
 pub const max_sentence_bytes = 128
@@ -13,6 +13,7 @@ pub data Sentence { text: SentenceText, words: List<Word> }
 
 pub data Language {
   alphabet: Alphabet = Alphabet(),
+  typed_forms: Map<Text, Unit> = Map(),  // what to type for a unit that isn't on a keypad
   lessons: List<Lesson> = [],
   words: List<Word> = [],       // in the order that they're offered in
   families: List<Family> = [],  // of `words`
@@ -22,4 +23,9 @@ pub data Language {
 // Whether the course runs as far as this lesson.
 pub fn Language.reaches(self, number: LessonNumber) -> Bool {
   @lessons.any(lesson => lesson.number >= number)
+}
+
+pub fn Language.find_sound(self, typed: Str) -> Unit? {
+  if @alphabet.has(typed) { return typed }
+  @typed_forms.get(typed)
 }

@@ -117,9 +117,19 @@ fn Reader.add_sentence(edit self, body: Str) {
   @language.sentences.push(Sentence { text, words })
 }
 
+fn Reader.add_typed_form(edit self, written: Str, body: Str) {
+  typed = spelling.normalize(written)
+  if @language.find_sound(typed) is not none {
+    fail BadLine { advice: "'{written}' already names a sound" }
+  }
+
+  @language.typed_forms[typed] = @read_unit(unicode.trim(body))
+}
+
 fn Reader.add_line(edit self, line: Line) {
   match line.heading {
     ["units"] => @add_units(line.body)
+    ["typed", written] => @add_typed_form(written, line.body)
     ["lesson", number] => @add_lesson(read_lesson_number(number), line.body)
     ["sight", number] => @add_sight_words(read_lesson_number(number), line.body)
     ["words"] => @add_words(line.body)

@@ -68,3 +68,8 @@ test "what's too long to send is refused, and not cut" {
     "3: the sentence is too long for a reply: the most is 128 bytes",
   ]
 }
+
+test "a typed form can't stand for two sounds" {
+  expect mistakes_in("typed ny: nn\ntyped q: ny\ntyped q: nn")
+    == ["2: 'ny' already names a sound", "4: 'q' already names a sound"]
+}

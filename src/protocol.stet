@@ -4,14 +4,14 @@ import ./exercise
 import ./language { Language }
 import ./lessons { LessonRange }
 import ./reply { Refusal }
-import ./spelling { Unit }
+import ./spelling
 
 pub const max_request_bytes = 512
 
 // The keys are the names that teachers type, as `spelling.normalize` gives them.
 pub type Languages = Map<Text, Language>
 
-data Request { language: Text, covered: List<LessonRange>, sound: Unit }
+data Request { language: Text, covered: List<LessonRange>, sound: Text }
 
 // Reads a line such as "lug 1-3, 5 ny". Phones often capitalize a message, so case is ignored.
 fn parse_request(line: Str) -> Request? {
@@ -24,11 +24,9 @@ fn parse_request(line: Str) -> Request? {
 fn answer(languages: Languages, line: Str) -> Text fails Refusal {
   request = parse_request(line) else fail :malformed
   language = languages.get(request.language) else fail :unknown_language
-  if not language.alphabet.has(request.sound) { fail :unknown_sound }
+  sound = language.find_sound(request.sound) else fail :unknown_sound
   if request.covered.any(range => not language.reaches(range.last)) { fail :unknown_lesson }
-  chosen = exercise.choose(
-    language, request.covered, request.sound,
-  ) catch exercise.UntaughtSound(_) {
+  chosen = exercise.choose(language, request.covered, sound) catch exercise.UntaughtSound(_) {
     fail :untaught_sound
   }
 

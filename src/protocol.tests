@@ -43,3 +43,8 @@ test "an exercise has a line for each of its parts" {
 test "a sentence is sent even if no listed word is readable" {
   expect ask("lug 1-4 n") == "Sentence: Maama ne taata."
 }
+
+test "a sound that isn't on a keypad can be asked for by its typed form" {
+  language = language_file.parse("units: a ŋ\ntyped ng': ŋ\nlesson 1: a ŋ\nwords: ŋa")
+  expect answer(Map.of_pairs([("lug", language)]), each("lug 1 ŋ", "lug 1 NG’")) == "Words: ŋa"
+}
