@@ -16,3 +16,18 @@
 4. If there's a sentence that my class can read and that practises the sound, I get one.
 5. A reply is small, and no word is cut to make it fit.
 6. The same request gives the same exercise.
+
+## Other rules
+- Practice words and pairs come from `words:` lines, and can always be sounded out. Sight words only
+  help a sentence to qualify, and the sound has to be in one of its words that can be sounded out.
+- A sight word is spelled in the language's units like any other, though they needn't be taught.
+- Words with the fewest units come first, and then the file's order decides. A repeat is dropped.
+- Pairs that differ in the sound itself come before pairs that have it in both words. Adding or
+  dropping a sound doesn't make a pair, and nor does swapping one for an apostrophe or a hyphen.
+- The sentence is the one with the most words that practise the sound, or the earliest in a tie.
+- An apostrophe or a hyphen in a word is a unit or part of one, and has to be taught.
+- One spelling has to be split the same way throughout a file.
+- A request that names a lesson past the last one is refused. A number that the file skips teaches
+  nothing.
+- There's no reply to a datagram that's empty, too long or over the rate limit, that isn't one line
+  of text without control characters, or that begins as a reply does.
