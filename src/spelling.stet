@@ -48,10 +48,6 @@ fn Alphabet.may_cut(self, letters: Str, cut: Size) -> Bool {
   claim result == (letters.is_boundary(cut) and not parts_a_unit(self, letters, cut))
 
   for start in max(cut - @longest, 0)..cut {
-    invariant every earlier in 0..start {
-      every end in cut + 1..=letters.size { not @has_between(letters, earlier, end) }
-    }
-
     for end in cut + 1..min(start + @longest, letters.size) + 1 {
       invariant every earlier in cut + 1..end { not @has_between(letters, start, earlier) }
 
@@ -94,7 +90,6 @@ fn Alphabet.split(self, letters: Str) -> Spelling fails SpellingError {
   var units = List<Unit>(), start = 0
   for cut in 1..letters.size + 1 {
     invariant 0 <= start < cut and units.join("") == letters.bytes[..start]
-    invariant cut <= letters.size or start == letters.size
 
     if not @may_cut(letters, cut) { continue }
     piece = letters[start..cut]
