@@ -50,8 +50,8 @@ lines and exits with 2.
 
 ## What's proved and what's tested
 Proved, for any language and any lessons:
-- Letters with no bar between them are split into units of the language that spell them, and never
-  inside a group.
+- When letters with no bar between them are split, the pieces are units of the language, they spell
+  those letters, and none ends inside a group. That a well-spelled word is accepted is only tested.
 - Each word that's chosen, alone or in a pair, is the educator's and uses only units from the covered
   lessons. Each word of the sentence does too, or is a sight word from those lessons.
 - Each practice word has the sound, as do the first word of a pair and some word of the sentence.

@@ -40,7 +40,9 @@ fn Alphabet.has_between(self, letters: Str, start: Int, end: Int) -> Bool {
 // Whether a cut at this byte would part any of the language's units, wherever that one starts.
 spec fn parts_a_unit(alphabet: Alphabet, letters: Str, cut: Int) -> Bool {
   any start in 0..cut {
-    any end in cut + 1..=letters.size { alphabet.has_between(letters, start, end) }
+    any end in cut + 1..=letters.size {
+      letters.slice(start, end) is some(group) and alphabet.units.has(group)
+    }
   }
 }
 
