@@ -48,3 +48,14 @@ test "a sound that isn't on a keypad can be asked for by its typed form" {
   language = language_file.parse("units: a ŋ\ntyped ng': ŋ\nlesson 1: a ŋ\nwords: ŋa")
   expect answer(Map.of_pairs([("lug", language)]), each("lug 1 ŋ", "lug 1 NG’")) == "Words: ŋa"
 }
+
+const shipped_luganda: [u8] = embed "../languages/lug.txt"
+
+test "the sample language gives README.md's example" {
+  language = language_file.parse(shipped_luganda.utf8() else panic("the sample isn't UTF-8"))
+  expect answer(Map.of_pairs([("lug", language)]), "lug 1-8 ny") == """
+    Words: nywa nyuma menya manya nyumya
+    Pairs: manya/mala nyuma/luma menya/manya
+    Sentence: Omwana anywa amata.
+    """
+}
