@@ -45,8 +45,9 @@ Each language is a UTF-8 file of up to 1 MiB in the folder, and `lug.txt` is the
 
 **List every group under `units`,** since that's the only way that the server knows `ny` is one
 sound. Where letters look like a group and aren't one, part them with a bar, as in `n|nyo`. Teachers
-never see it. Files are read when the server starts. If one has mistakes, the server lists their
-lines and exits with 2.
+never see it. A typed form is only for requests, so in a word write `ŋ`, or `ng|'` if it isn't that
+sound. Files are read when the server starts. If one has mistakes, the server lists their lines and
+exits with 2.
 
 ## What's proved and what's tested
 Proved, for any language and any lessons:

@@ -13,7 +13,6 @@ pub data Sentence { text: SentenceText, words: List<Word> }
 
 pub data Language {
   alphabet: Alphabet = Alphabet(),
-  typed_forms: Map<Text, Unit> = Map(),  // what to type for a unit that isn't on a keypad
   lessons: List<Lesson> = [],
   words: List<Word> = [],       // in the order that they're offered in
   families: List<Family> = [],  // of `words`
@@ -23,9 +22,4 @@ pub data Language {
 // Whether the course runs as far as this lesson.
 pub fn Language.reaches(self, number: LessonNumber) -> Bool {
   @lessons.any(lesson => lesson.number >= number)
-}
-
-pub fn Language.find_sound(self, typed: Str) -> Unit? {
-  if @alphabet.has(typed) { return typed }
-  @typed_forms.get(typed)
 }

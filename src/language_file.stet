@@ -20,7 +20,14 @@ fn parse_line(number: Int, text: Str) -> Line? {
   Line { number, heading: unicode.words(heading).map(word => unicode.lower(word)), body }
 }
 
-fn Line.lists_units(self) -> Bool { @heading == ["units"] }
+// The alphabet is read first, so that a group at the foot of the file applies to the words above.
+fn Line.reading_order(self) -> Int {
+  match @heading {
+    ["units"] => 0
+    ["typed", _] => 1
+    else => 2
+  }
+}
 
 type Reader {
   language: Language = Language {},
@@ -118,12 +125,11 @@ fn Reader.add_sentence(edit self, body: Str) {
 }
 
 fn Reader.add_typed_form(edit self, written: Str, body: Str) {
-  typed = spelling.normalize(written)
-  if @language.find_sound(typed) is not none {
+  if @language.alphabet.find_sound(spelling.normalize(written)) is not none {
     fail BadLine { advice: "'{written}' already names a sound" }
   }
 
-  @language.typed_forms[typed] = @read_unit(unicode.trim(body))
+  @language.alphabet.add_typed_form(written, @read_unit(unicode.trim(body)))
 }
 
 fn Reader.add_line(edit self, line: Line) {
@@ -145,8 +151,7 @@ pub fn parse(text: Str) -> Language fails Mistakes {
     if parse_line(index + 1, written) is some(line) { lines.push(line) }
   }
 
-  // Units are read first, so that a group at the foot of the file applies to the words above it.
-  lines.sort_by(line => not line.lists_units())
+  lines.sort_by_int(line => line.reading_order())
 
   var reader = Reader {}, mistakes = List<Mistake>()
   for line in lines {

@@ -73,3 +73,15 @@ test "a typed form can't stand for two sounds" {
   expect mistakes_in("typed ny: nn\ntyped q: ny\ntyped q: nn")
     == ["2: 'ny' already names a sound", "4: 'q' already names a sound"]
 }
+
+test "a typed form in a word isn't taken for its letters, wherever its line is" {
+  advice = "has 'ng'', which is how a sound is typed: write that sound's unit, or add a bar"
+  expect mistakes_in("words: ang'oma\ntyped ng': ŋ\nunits: g ng ŋ '") == ["2: 'ang'oma' {advice}"]
+  expect mistakes_in("units: g ŋ '\ntyped ng': ŋ\nlesson 1:\nsight 1: ng'a\nsentence: NG’A!")
+    == ["5: 'ng'a' {advice}", "6: 'NG’A' {advice}"]
+}
+
+test "a typed form's letters may be parted by a bar, or be inside a unit" {
+  expect words_of("units: a n g ng ŋ '\ntyped ng': ŋ\nwords: ng|'a ŋa") == ["ŋ|a", "ng|'|a"]
+  expect words_of("units: a ŋ ngw\ntyped ng: ŋ\nwords: ngwa") == ["ngw|a"]
+}

@@ -24,7 +24,7 @@ fn parse_request(line: Str) -> Request? {
 fn answer(languages: Languages, line: Str) -> Text fails Refusal {
   request = parse_request(line) else fail :malformed
   language = languages.get(request.language) else fail :unknown_language
-  sound = language.find_sound(request.sound) else fail :unknown_sound
+  sound = language.alphabet.find_sound(request.sound) else fail :unknown_sound
   if request.covered.any(range => not language.reaches(range.last)) { fail :unknown_lesson }
   chosen = exercise.choose(language, request.covered, sound) catch exercise.UntaughtSound(_) {
     fail :untaught_sound

@@ -59,3 +59,12 @@ test "the sample language gives README.md's example" {
     Sentence: Omwana anywa amata.
     """
 }
+
+test "the sample can't give a class ŋ by spelling it ng'" {
+  sample = shipped_luganda.utf8_lossy()
+  expect language_file.parse("{sample}\nwords: eng'oma") fails language_file.Mistakes { .. }
+
+  languages: Languages = Map.of_pairs([("lug", language_file.parse("{sample}\nwords: eŋoma"))])
+  expect answer(languages, "lug 1-10 ng") == "Words: bulungi"
+  expect answer(languages, "lug 1-10 ng'") fails :untaught_sound
+}

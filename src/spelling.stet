@@ -20,8 +20,13 @@ pub fn normalize(text: Str) -> Text {
 }
 
 // All of a language's units, including any that no lesson teaches.
-pub type Alphabet { units: Set<Unit> = Set(), longest: Size = 0 }
+pub type Alphabet {
+  units: Set<Unit> = Set(),
+  typed_forms: Map<Text, Unit> = Map(),  // what to type for a unit that isn't on a keypad
+  longest: Size = 0,
+}
   claim every unit in @units { unit.size <= @longest }
+  claim every typed, _ in @typed_forms { typed.size <= @longest }
 
 pub fn Alphabet.new() -> Alphabet { Alphabet {} }
 
@@ -31,23 +36,35 @@ pub fn Alphabet.add(edit self, written: Str) {
   @units.add(unit)
 }
 
-pub fn Alphabet.has(self, unit: Str) -> Bool { @units.has(unit) }
-
-fn Alphabet.has_between(self, letters: Str, start: Int, end: Int) -> Bool {
-  letters.slice(start, end) is some(unit) and @units.has(unit)
+pub fn Alphabet.add_typed_form(edit self, written: Str, unit: Unit) {
+  typed = normalize(written)
+  @longest = max(@longest, typed.size)
+  @typed_forms[typed] = unit
 }
 
-// Whether a cut at this byte would part any of the language's units, wherever that one starts.
-spec fn parts_a_unit(alphabet: Alphabet, letters: Str, cut: Int) -> Bool {
+pub fn Alphabet.has(self, unit: Str) -> Bool { @units.has(unit) }
+
+pub fn Alphabet.find_sound(self, typed: Str) -> Unit? {
+  if @has(typed) { return typed }
+  @typed_forms.get(typed)
+}
+
+fn Alphabet.has_between(self, letters: Str, start: Int, end: Int) -> Bool {
+  letters.slice(start, end) is some(group) and (@units.has(group) or @typed_forms.has(group))
+}
+
+// Whether a cut at this byte would part any unit or typed form, wherever that one starts.
+spec fn parts_a_group(alphabet: Alphabet, letters: Str, cut: Int) -> Bool {
   any start in 0..cut {
     any end in cut + 1..=letters.size {
-      letters.slice(start, end) is some(group) and alphabet.units.has(group)
+      letters.slice(start, end) is some(group)
+        and (alphabet.units.has(group) or alphabet.typed_forms.has(group))
     }
   }
 }
 
 fn Alphabet.may_cut(self, letters: Str, cut: Size) -> Bool {
-  claim result == (letters.is_boundary(cut) and not parts_a_unit(self, letters, cut))
+  claim result == (letters.is_boundary(cut) and not parts_a_group(self, letters, cut))
 
   for start in max(cut - @longest, 0)..cut {
     for end in cut + 1..min(start + @longest, letters.size) + 1 {
@@ -64,6 +81,7 @@ pub type SpellingError =
   | no_letters
   | too_long
   | not_a_unit(Text)  // an unknown letter, or groups that overlap, as nn and ny do in nny
+  | typed_form(Text)  // ng' may stand for ŋ, or be ng and an apostrophe
 
 pub fn SpellingError.advice(self) -> Text {
   match self {
@@ -71,6 +89,8 @@ pub fn SpellingError.advice(self) -> Text {
     :too_long => "is too long for a reply: the most is {max_word_bytes} bytes"
     :not_a_unit(piece) if piece.char_count() == 1 => "has '{piece}', which isn't listed under units"
     :not_a_unit(piece) => "has groups that overlap in '{piece}': list it as a unit, or add a bar"
+    :typed_form(piece) =>
+      "has '{piece}', which is how a sound is typed: write that sound's unit, or add a bar"
   }
 }
 
@@ -85,7 +105,7 @@ fn Alphabet.split(self, letters: Str) -> Spelling fails SpellingError {
   // No piece ends inside a group.
   claim if succeeds {
     every count in 1..=result.size {
-      not parts_a_unit(self, letters, result[..count].sum(unit => unit.size))
+      not parts_a_group(self, letters, result[..count].sum(unit => unit.size))
     }
   }
 
@@ -95,7 +115,10 @@ fn Alphabet.split(self, letters: Str) -> Spelling fails SpellingError {
 
     if not @may_cut(letters, cut) { continue }
     piece = letters[start..cut]
-    if not @has(piece) { fail :not_a_unit(piece) }
+    if not @has(piece) {
+      fail if @typed_forms.has(piece) { :typed_form(piece) } else { :not_a_unit(piece) }
+    }
+
     units.push(piece)
     start = cut
   }
