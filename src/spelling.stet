@@ -80,8 +80,9 @@ fn Alphabet.may_cut(self, letters: Str, cut: Size) -> Bool {
 pub type SpellingError =
   | no_letters
   | too_long
-  | not_a_unit(Text)  // an unknown letter, or groups that overlap, as nn and ny do in nny
-  | typed_form(Text)  // ng' may stand for ŋ, or be ng and an apostrophe
+  | not_a_unit(Text)      // an unknown letter, or groups that overlap, as nn and ny do in nny
+  | typed_form(Text)      // ng' may stand for ŋ, or be ng and an apostrophe
+  | bar_changes_a_letter  // e, a bar and an accent would be shown as é
 
 pub fn SpellingError.advice(self) -> Text {
   match self {
@@ -91,23 +92,23 @@ pub fn SpellingError.advice(self) -> Text {
     :not_a_unit(piece) => "has groups that overlap in '{piece}': list it as a unit, or add a bar"
     :typed_form(piece) =>
       "has '{piece}', which is how a sound is typed: write that sound's unit, or add a bar"
+    :bar_changes_a_letter => "has a bar that changes a letter, as one before an accent does"
   }
 }
 
-// Cuts wherever that parts no unit. Taking the longest unit at each step wouldn't do: it would read
-// nny as nn and y, and so give it to a class that has never met ny.
-fn Alphabet.split(self, letters: Str) -> Spelling fails SpellingError {
-  // The pieces are units of the language, and they spell the word.
-  claim if succeeds {
-    result.join("") == letters and every unit in result { @has(unit) }
-  }
-
-  // No piece ends inside a group.
-  claim if succeeds {
-    every count in 1..=result.size {
-      not parts_a_group(self, letters, result[..count].sum(unit => unit.size))
+// The pieces are units of the language, they spell the letters, and none ends inside a group.
+spec fn is_split(alphabet: Alphabet, letters: Str, pieces: [Unit]) -> Bool {
+  pieces.join("") == letters
+    and every piece in pieces { alphabet.units.has(piece) }
+    and every count in 1..=pieces.size {
+      not parts_a_group(alphabet, letters, pieces[..count].sum(piece => piece.size))
     }
-  }
+}
+
+// Cuts wherever that parts no group. Taking the longest unit at each step wouldn't do: it would
+// read nny as nn and y, and so give it to a class that has never met ny.
+fn Alphabet.split(self, letters: Str) -> Spelling fails SpellingError {
+  claim if succeeds { is_split(self, letters, result) }
 
   var units = List<Unit>(), start = 0
   for cut in 1..letters.size + 1 {
@@ -126,17 +127,51 @@ fn Alphabet.split(self, letters: Str) -> Spelling fails SpellingError {
   units
 }
 
+// A stretch of a word that has no bar in it. Most words are a single run.
+pub data Run { letters: Text, units: Spelling }
+
 // `text` is what a teacher is sent, with the educator's capitals.
-pub type Word { pub readonly text: WordText, pub readonly units: Spelling }
+pub type Word {
+  pub readonly text: WordText,
+  pub readonly units: Spelling,
+  pub readonly runs: ProofOnly<List<Run>>,
+}
+  // The units are just what a child sees, with no letter added or left out.
+  claim @units.join("") == normalize(@text)
+  claim @units == @runs.flat_map(run => run.units)
 
 pub fn Word.count(self, sound: Unit) -> Size { @units.count(unit => unit == sound) }
 
+// Only a bar parts any of this alphabet's groups in the word.
+pub spec fn Alphabet.spells(self, word: Word) -> Bool {
+  every run in word.runs { is_split(self, run.letters, run.units) }
+}
+
 // An educator writes a bar where letters that look like a group aren't one, as in n|nyo.
 pub fn Alphabet.read_word(self, written: Str) -> Word fails SpellingError {
+  claim if succeeds { result.text == written.replace("|", "") and @spells(result) }
+
+  // The runs end at the educator's bars, and nowhere else.
+  claim if succeeds {
+    result.runs.size == written.parts('|').size
+      and every at, part in written.parts('|') { result.runs[at].letters == normalize(part) }
+  }
+
   text = WordText.of(written.replace("|", "")) else fail :too_long
   var units = List<Unit>()
-  for letters in written.split('|') { units.append(@split(normalize(letters))) }
+  spec var runs = List<Run>()
+  for done, part in written.split('|').list() {
+    // This says that each part of the word has its own run.
+    invariant runs.size == done
+      and every at in 0..done { runs[at].letters == normalize(written.parts('|')[at]) }
+
+    letters = normalize(part)
+    pieces = @split(letters)
+    spec runs = runs + [Run { letters, units: pieces }]
+    units.append(pieces)
+  }
 
   if units.is_empty() { fail :no_letters }
-  Word { text, units }
+  if units.join("") != normalize(text) { fail :bar_changes_a_letter }
+  Word { text, units, runs: proof_only(runs) }
 }

@@ -29,6 +29,11 @@ test "a bar parts a group, and isn't shown" {
   expect word.text == "Manya" and word.units == ["m", "a", "n", "y", "a"]
 }
 
+test "a bar can't hide a letter that a child would see" {
+  expect units_of("me|\u{301}", units: "m e é \u{301}") fails :bar_changes_a_letter
+  expect units_of("me\u{301}|e", units: "m e é \u{301}") == "m é e"
+}
+
 test "capitals, curled apostrophes and loose accents don't hide a unit" {
   expect units_of(each("Nyama", "NYAMA", "nYama")) == "ny a m a"
   expect units_of(each("ng’a", "ng‘a", "ngʼa")) == "ng' a"
