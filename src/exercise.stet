@@ -1,7 +1,8 @@
 // Chooses an exercise for a class.
-import ./language { Language, Sentence }
+import ./language { Language }
 import ./lessons { Class, LessonRange, is_taught, is_taught_by_sight }
 import ./pairs { Pair, differ_by_one_unit }
+import ./sentence { Sentence }
 import ./spelling { Unit, Word }
 
 const max_words = 6

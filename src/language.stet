@@ -1,15 +1,8 @@
 // What the educators of one language have supplied.
 import ./lessons { Lesson, LessonNumber }
 import ./pairs { Family }
+import ./sentence { Sentence }
 import ./spelling { Alphabet, Unit, Word }
-
-// A reply has room for a word, a pair and a sentence, each at its longest.
-pub const max_sentence_bytes = 128
-
-pub type SentenceText = Text where it.size <= max_sentence_bytes
-
-// `text` is the words with their punctuation.
-pub data Sentence { text: SentenceText, words: List<Word> }
 
 pub data Language {
   alphabet: Alphabet = Alphabet(),

@@ -1,8 +1,9 @@
 // Reads the file that educators write for a language. README.md describes it.
 import unicode
-import ./language { Language, Sentence, SentenceText, max_sentence_bytes }
+import ./language { Language }
 import ./lessons { Lesson, LessonNumber }
 import ./pairs
+import ./sentence { Sentence }
 import ./spelling { Spelling, Unit, Word }
 
 pub data Mistake { line_number: Int, advice: Text }
@@ -60,18 +61,21 @@ fn Reader.read_unit(self, written: Str) -> Unit {
 }
 
 // A bar that's left out of one copy of a word would change which class is sent that copy.
+fn Reader.note_split(edit self, word: Word) {
+  earlier = @splits.get_or_insert(word.units.join(""), word.units)
+  if earlier != word.units {
+    fail BadLine {
+      advice: "'{word.text}' was split as {earlier.join("|")} before: use the same bars",
+    }
+  }
+}
+
 fn Reader.read_word(edit self, written: Str) -> Word {
   word = @language.alphabet.read_word(written) catch e {
     fail BadLine { advice: "'{written}' {e.advice()}" }
   }
 
-  earlier = @splits.get_or_insert(word.units.join(""), word.units)
-  if earlier != word.units {
-    fail BadLine {
-      advice: "'{written}' was split as {earlier.join("|")} before: use the same bars",
-    }
-  }
-
+  @note_split(word)
   word
 }
 
@@ -102,26 +106,10 @@ fn Reader.add_sight_words(edit self, number: LessonNumber, body: Str) {
   lesson.sight_words.append(spellings)
 }
 
-// Anything else in a sentence, such as a digit, has to be read, and so is held to be part of a
-// word.
-fn is_punctuation(c: Char) -> Bool {
-  c is '.' | ',' | '!' | '?' | ';' | ':' | '"' | '“' | '”' | '(' | ')' | '…'
-}
-
 fn Reader.add_sentence(edit self, body: Str) {
-  tokens = unicode.words(body)
-  text = SentenceText.of(tokens.join(" ").replace("|", "")) else fail BadLine {
-    advice: "the sentence is too long for a reply: the most is {max_sentence_bytes} bytes",
-  }
-
-  var words = List<Word>()
-  for token in tokens {
-    written = unicode.trim_where(token, is_punctuation)
-    if not written.is_empty() { words.push(@read_word(written)) }
-  }
-
-  if words.is_empty() { fail BadLine { advice: "the sentence has no words" } }
-  @language.sentences.push(Sentence { text, words })
+  sentence = Sentence.read(@language.alphabet, body) catch e { fail BadLine { advice: e.advice() } }
+  for word in sentence.words { @note_split(word) }
+  @language.sentences.push(sentence)
 }
 
 fn Reader.add_typed_form(edit self, written: Str, body: Str) {

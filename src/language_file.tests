@@ -55,6 +55,13 @@ test "nothing in a sentence escapes being checked" {
   ]
 }
 
+test "a sentence or a sight word can't split a spelling another way" {
+  expect mistakes_in("lesson 1:\nwords: nya\nsentence: Ma n|ya.\nsight 1: n|ya") == [
+    "4: 'nya' was split as ny|a before: use the same bars",
+    "5: 'nya' was split as ny|a before: use the same bars",
+  ]
+}
+
 test "a sight word belongs to a lesson" {
   expect mistakes_in("lesson 1: a\nsight 2: ma") == ["3: there's no lesson 2 above this line"]
 }

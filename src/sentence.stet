@@ -1,0 +1,72 @@
+// Reads a sentence. Its text is put together from the words that were read, so that a child is
+// shown no letter that wasn't checked.
+import unicode
+import ./spelling { Alphabet, SpellingError, Word }
+
+// A reply has room for a word, a pair and a sentence, each at its longest.
+const max_sentence_bytes = 128
+
+pub type SentenceText = Text where it.size <= max_sentence_bytes
+
+// Anything else in a sentence, such as a digit, has to be read, and so is held to be part of a
+// word.
+fn is_punctuation(c: Char) -> Bool {
+  c is '.' | ',' | '!' | '?' | ';' | ':' | '"' | '“' | '”' | '(' | ')' | '…'
+}
+
+type Punctuation = Text where it.char_list().all(is_punctuation)
+
+// What stands between two spaces.
+data Token { opening: Punctuation, word: Word?, closing: Punctuation }
+
+fn Token.text(self) -> Text {
+  match @word {
+    some(word) => @opening + word.text + @closing
+    none => @opening + @closing
+  }
+}
+
+spec fn Token.shown(self) -> [u8] {
+  @opening.bytes + (if @word is some(word) { word.text.bytes } else { [] }) + @closing.bytes
+}
+
+pub type Sentence {
+  pub readonly text: SentenceText,
+  pub readonly words: List<Word>,
+  tokens: ProofOnly<List<Token>>,
+}
+  // The text is the words, whole and in order, with only spaces and punctuation around them.
+  claim @text == @tokens.map(token => token.shown()).join(" ")
+  claim @words == @tokens.filter_map(token => token.word)
+
+pub type SentenceError = no_words | too_long | misspelled(Text, SpellingError)
+
+pub fn SentenceError.advice(self) -> Text {
+  match self {
+    :no_words => "the sentence has no words"
+    :too_long => "the sentence is too long for a reply: the most is {max_sentence_bytes} bytes"
+    :misspelled(written, error) => "'{written}' {error.advice()}"
+  }
+}
+
+fn read_token(alphabet: Alphabet, written: Str) -> Token fails SentenceError {
+  claim if succeeds and result.word is some(word) { alphabet.spells(word) }
+
+  letters = unicode.trim_where(written, is_punctuation)
+  if letters.is_empty() { return Token { opening: written, word: none, closing: "" } }
+  (opening, some(closing)) = written.cut_text(letters) else panic("trimming leaves a part of it")
+  word = alphabet.read_word(letters) catch e { fail :misspelled(letters, e) }
+  Token { opening, word, closing }
+}
+
+pub fn Sentence.read(alphabet: Alphabet, written: Str) -> Sentence fails SentenceError {
+  claim if succeeds {
+    every word in result.words { alphabet.spells(word) }
+  }
+
+  tokens = unicode.words(written).map(each => read_token(alphabet, each))
+  text = SentenceText.of(tokens.map(token => token.text()).join(" ")) else fail :too_long
+  words = tokens.filter_map(token => token.word)
+  if words.is_empty() { fail :no_words }
+  Sentence { text, words, tokens: proof_only(tokens) }
+}
