@@ -2,14 +2,35 @@
 import ./lessons { Lesson, LessonNumber }
 import ./pairs { Family }
 import ./sentence { Sentence }
-import ./spelling { Alphabet, Unit, Word }
+import ./spelling { Alphabet, Word }
 
-pub data Language {
-  alphabet: Alphabet = Alphabet(),
-  lessons: List<Lesson> = [],
-  words: List<Word> = [],       // in the order that they're offered in
-  families: List<Family> = [],  // of `words`
-  sentences: List<Sentence> = [],
+pub spec fn spells_all(alphabet: Alphabet, words: [Word], sentences: [Sentence]) -> Bool {
+  every word in words { alphabet.spells(word) } and every sentence in sentences {
+    every word in sentence.words { alphabet.spells(word) }
+  }
+}
+
+pub type Language {
+  pub readonly alphabet: Alphabet,
+  pub readonly lessons: List<Lesson>,
+  pub readonly words: List<Word>,       // in the order that they're offered in
+  pub readonly families: List<Family>,  // of `words`
+  pub readonly sentences: List<Sentence>,
+}
+  // Each word was split by the whole alphabet, and not by as much of it as had been read by then.
+  claim spells_all(@alphabet, @words, @sentences)
+
+pub fn Language.new(
+  take alphabet: Alphabet,
+  take lessons: List<Lesson>,
+  take words: List<Word>,
+  take sentences: List<Sentence>,
+) -> Language {
+  proved require spells_all(alphabet, words, sentences)
+
+  words.sort_by_int(word => word.units.size)
+  families = pairs.find_families(words)
+  Language { alphabet, lessons, words, families, sentences }
 }
 
 // Whether the course runs as far as this lesson.

@@ -1,10 +1,9 @@
 // Reads the file that educators write for a language. README.md describes it.
 import unicode
-import ./language { Language }
+import ./language { Language, spells_all }
 import ./lessons { Lesson, LessonNumber }
-import ./pairs
 import ./sentence { Sentence }
-import ./spelling { Spelling, Unit, Word }
+import ./spelling { Alphabet, Spelling, Unit, Word }
 
 pub data Mistake { line_number: Int, advice: Text }
 pub data Mistakes { all: List<Mistake> }
@@ -21,19 +20,8 @@ fn parse_line(number: Int, text: Str) -> Line? {
   Line { number, heading: unicode.words(heading).map(word => unicode.lower(word)), body }
 }
 
-// The alphabet is read first, so that a group at the foot of the file applies to the words above.
-fn Line.reading_order(self) -> Int {
-  match @heading {
-    ["units"] => 0
-    ["typed", _] => 1
-    else => 2
-  }
-}
-
-type Reader {
-  language: Language = Language {},
-  splits: Map<Text, Spelling> = Map(),  // how each spelling so far was split
-  listed: Set<Spelling> = Set(),        // the practice words so far
+fn Line.mistake(self, bad: BadLine) -> Mistake {
+  Mistake { line_number: @number, advice: bad.advice }
 }
 
 fn is_spelling_char(c: Char) -> Bool {
@@ -41,24 +29,43 @@ fn is_spelling_char(c: Char) -> Bool {
 }
 
 // A stray comma has to be refused. With "ny," as the unit, ny would be split into n and y.
-fn Reader.add_units(edit self, body: Str) {
+fn add_units(edit alphabet: Alphabet, body: Str) {
   for written in unicode.words(body) {
     if not spelling.normalize(written).char_list().all(is_spelling_char) {
       fail BadLine { advice: "'{written}' can't be a unit: use letters, with spaces between units" }
     }
 
-    @language.alphabet.add(written)
+    alphabet.add(written)
   }
 }
 
-fn Reader.read_unit(self, written: Str) -> Unit {
+fn read_unit(alphabet: Alphabet, written: Str) -> Unit {
   unit = spelling.normalize(written)
-  if not @language.alphabet.has(unit) {
+  if not alphabet.has(unit) {
     fail BadLine { advice: "'{written}' isn't listed under units" }
   }
 
   unit
 }
+
+fn add_typed_form(edit alphabet: Alphabet, written: Str, body: Str) {
+  if alphabet.find_sound(spelling.normalize(written)) is not none {
+    fail BadLine { advice: "'{written}' already names a sound" }
+  }
+
+  alphabet.add_typed_form(written, read_unit(alphabet, unicode.trim(body)))
+}
+
+// Reads the other lines, once the alphabet is complete.
+type Reader {
+  alphabet: Alphabet,
+  lessons: List<Lesson> = [],
+  words: List<Word> = [],
+  sentences: List<Sentence> = [],
+  splits: Map<Text, Spelling> = Map(),  // how each spelling so far was split
+  listed: Set<Spelling> = Set(),        // the practice words so far
+}
+  claim spells_all(@alphabet, @words, @sentences)
 
 // A bar that's left out of one copy of a word would change which class is sent that copy.
 fn Reader.note_split(edit self, word: Word) {
@@ -71,7 +78,7 @@ fn Reader.note_split(edit self, word: Word) {
 }
 
 fn Reader.read_word(edit self, written: Str) -> Word {
-  word = @language.alphabet.read_word(written) catch e {
+  word = @alphabet.read_word(written) catch e {
     fail BadLine { advice: "'{written}' {e.advice()}" }
   }
 
@@ -84,46 +91,37 @@ fn read_lesson_number(written: Str) -> LessonNumber {
 }
 
 fn Reader.add_lesson(edit self, number: LessonNumber, body: Str) {
-  if @language.lessons.any(lesson => lesson.number == number) {
+  if @lessons.any(lesson => lesson.number == number) {
     fail BadLine { advice: "there's already a lesson {number}" }
   }
 
-  units = unicode.words(body).map(written => @read_unit(written))
-  @language.lessons.push(Lesson { number, units })
+  units = unicode.words(body).map(written => read_unit(@alphabet, written))
+  @lessons.push(Lesson { number, units })
 }
 
 fn Reader.add_words(edit self, body: Str) {
   for written in unicode.words(body) {
     word = @read_word(written)
-    if @listed.add(word.units) { @language.words.push(word) }
+    if @listed.add(word.units) { @words.push(word) }
   }
 }
 
 fn Reader.add_sight_words(edit self, number: LessonNumber, body: Str) {
   spellings = unicode.words(body).map(written => @read_word(written).units)
-  edit lesson = @language.lessons.first_where(each => each.number == number)
+  edit lesson = @lessons.first_where(each => each.number == number)
     else fail BadLine { advice: "there's no lesson {number} above this line" }
   lesson.sight_words.append(spellings)
 }
 
 fn Reader.add_sentence(edit self, body: Str) {
-  sentence = Sentence.read(@language.alphabet, body) catch e { fail BadLine { advice: e.advice() } }
+  sentence = Sentence.read(@alphabet, body) catch e { fail BadLine { advice: e.advice() } }
   for word in sentence.words { @note_split(word) }
-  @language.sentences.push(sentence)
-}
-
-fn Reader.add_typed_form(edit self, written: Str, body: Str) {
-  if @language.alphabet.find_sound(spelling.normalize(written)) is not none {
-    fail BadLine { advice: "'{written}' already names a sound" }
-  }
-
-  @language.alphabet.add_typed_form(written, @read_unit(unicode.trim(body)))
+  @sentences.push(sentence)
 }
 
 fn Reader.add_line(edit self, line: Line) {
   match line.heading {
-    ["units"] => @add_units(line.body)
-    ["typed", written] => @add_typed_form(written, line.body)
+    ["units"] | ["typed", _] => {}
     ["lesson", number] => @add_lesson(read_lesson_number(number), line.body)
     ["sight", number] => @add_sight_words(read_lesson_number(number), line.body)
     ["words"] => @add_words(line.body)
@@ -139,18 +137,23 @@ pub fn parse(text: Str) -> Language fails Mistakes {
     if parse_line(index + 1, written) is some(line) { lines.push(line) }
   }
 
-  lines.sort_by_int(line => line.reading_order())
-
-  var reader = Reader {}, mistakes = List<Mistake>()
+  // The alphabet is read first, so that a group at the foot of the file applies to the words above.
+  var alphabet = Alphabet(), mistakes = List<Mistake>()
   for line in lines {
-    reader.add_line(line) catch e {
-      mistakes.push(Mistake { line_number: line.number, advice: e.advice })
-    }
+    if line.heading != ["units"] { continue }
+    add_units(edit alphabet, line.body) catch e { mistakes.push(line.mistake(e)) }
+  }
+
+  for line in lines {
+    ["typed", written] = line.heading else continue
+    add_typed_form(edit alphabet, written, line.body) catch e { mistakes.push(line.mistake(e)) }
+  }
+
+  var reader = Reader { alphabet }
+  for line in lines {
+    reader.add_line(line) catch e { mistakes.push(line.mistake(e)) }
   }
 
   if not mistakes.is_empty() { fail Mistakes { all: mistakes } }
-  var language = take reader.language
-  language.words.sort_by_int(word => word.units.size)
-  language.families = pairs.find_families(language.words)
-  language
+  Language(reader.alphabet, reader.lessons, reader.words, reader.sentences)
 }
