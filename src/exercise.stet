@@ -3,7 +3,7 @@ import ./language { Language }
 import ./lessons { Class, LessonRange, is_taught, is_taught_by_sight }
 import ./pairs { Pair, differ_by_one_unit }
 import ./sentence { Sentence }
-import ./spelling { Unit, Word }
+import ./spelling { Run, Unit, Word }
 
 const max_words = 6
 
@@ -30,6 +30,27 @@ spec fn qualifies(
 ) -> Bool {
   every word in sentence.words { is_readable(word, language, covered) }
     and any word in sentence.words { is_practice(word, language, covered, sound) }
+}
+
+// Knowing n and y is never enough for ny. A class only sounds out a word that shows a group, with
+// no bar in it, if it was taught that group or a longer unit that holds it, such as nny.
+pub proof fn letters_never_stand_for_a_group(
+  language: Language,
+  covered: [LessonRange],
+  word: Word,
+  run: Run,
+  group: Str,
+) {
+  require language.words.has(word) or any each in language.sentences { each.words.has(word) }
+  require not group.is_empty() and language.alphabet.find_sound(group) is not none
+  require word.runs.has(run) and run.letters.contains(group)
+  claim if uses_taught_units(word, language, covered) {
+    any unit in word.units {
+      unit.contains(group) and is_taught(unit, language.lessons, covered)
+    }
+  }
+
+  spelling.keeps_group_whole(language.alphabet, word, run, group)
 }
 
 fn choose_words(words: [Word], class: Class, sound: Unit) -> List<Word> {

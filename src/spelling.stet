@@ -175,3 +175,42 @@ pub fn Alphabet.read_word(self, written: Str) -> Word fails SpellingError {
   if units.join("") != normalize(text) { fail :bar_changes_a_letter }
   Word { text, units, runs: proof_only(runs) }
 }
+
+// Letters with no cut among them are all in one piece.
+proof fn uncut_letters_share_a_piece(pieces: [Unit], group: Str, start: Int) {
+  require not group.is_empty() and appears_at(pieces.join(""), group, start)
+  require every count in 1..=pieces.size {
+    not (start < pieces[..count].sum(piece => piece.size) < start + group.size)
+  }
+
+  claim any piece in pieces { piece.contains(group) }
+
+  earlier = pieces[..pieces.size - 1]
+  last = pieces[pieces.size - 1]
+  cut = earlier.join("").size
+  prove cut == earlier.sum(piece => piece.size)
+  prove pieces.join("") == earlier.join("") + last
+  if start < cut {
+    prove start + group.size <= cut
+    uncut_letters_share_a_piece(earlier, group, start)
+  } else {
+    prove appears_at(last, group, start - cut)
+    prove last.contains(group)
+  }
+}
+
+// Wherever a group's letters stand together with no bar, one of the word's units has them all.
+pub proof fn keeps_group_whole(alphabet: Alphabet, word: Word, run: Run, group: Str) {
+  require alphabet.spells(word) and word.runs.has(run)
+  require not group.is_empty() and alphabet.find_sound(group) is not none
+  require run.letters.contains(group)
+  claim any unit in word.units { unit.contains(group) }
+
+  start = run.letters.find_bytes(group) else 0
+  prove appears_at(run.letters, group, start)
+  utf8_match(run.letters, group, start)
+  prove run.letters.slice(start, start + group.size) is some(found) and found == group
+  prove is_split(alphabet, run.letters, run.units)
+  prove every cut in start + 1..start + group.size { parts_a_group(alphabet, run.letters, cut) }
+  uncut_letters_share_a_piece(run.units, group, start)
+}
