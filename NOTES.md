@@ -27,6 +27,8 @@
 - Words with the fewest units come first, and then the file's order decides. A repeat is dropped.
 - Pairs that differ in the sound itself come before pairs that have it in both words. Adding or
   dropping a sound doesn't make a pair, and nor does swapping one for an apostrophe or a hyphen.
+- Three pairs are chosen if there are three. Within each of those two kinds, every family of words,
+  such as all those like `_ala`, gives one pair before any gives a second.
 - The sentence is the one with the most words that practise the sound, or the earliest in a tie.
 - An apostrophe or a hyphen in a word is a unit or part of one, and has to be taught.
 - One spelling has to be split the same way throughout a file.

@@ -14,7 +14,7 @@ Then, from bash in another terminal:
 prints
 
     Words: nywa nyuma menya manya nyumya
-    Pairs: manya/mala nyuma/luma menya/manya
+    Pairs: manya/mala nyuma/luma nyuma/tuma
     Sentence: Omwana anywa amata.
 
 languages/lug.txt is only a sample. No Luganda educator has checked it.

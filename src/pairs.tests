@@ -33,6 +33,15 @@ test "both words of a pair have to be readable" {
 
 test "pairs that contrast the sound come first, and there are at most three" {
   expect pairs_for("ny", "nyama nyuma luma") == "nyuma/luma nyama/nyuma"
-  expect pairs_for("m", "mala mata mama") == "mama/mala"
+  expect pairs_for("m", "mala mata mama") == "mama/mala mama/mata mala/mata"
   expect pairs_for("m", "ma me mi mu ta te ti tu") == "ma/ta me/te mi/ti"
+}
+
+test "a word is used again for a contrast before any pair that has the sound in both words" {
+  expect pairs_for("m", "lima luma mala kala yala") == "mala/kala mala/yala lima/luma"
+}
+
+test "a pair isn't sent again with its words the other way round" {
+  expect pairs_for("m", "lima luma") == "lima/luma"
+  expect pairs_for("m", "lima luma lema") == "lima/luma lima/lema luma/lema"
 }

@@ -55,7 +55,7 @@ test "the sample language gives README.md's example" {
   language = language_file.parse(shipped_luganda.utf8() else panic("the sample isn't UTF-8"))
   expect answer(Map.of_pairs([("lug", language)]), "lug 1-8 ny") == """
     Words: nywa nyuma menya manya nyumya
-    Pairs: manya/mala nyuma/luma menya/manya
+    Pairs: manya/mala nyuma/luma nyuma/tuma
     Sentence: Omwana anywa amata.
     """
 }
@@ -67,4 +67,9 @@ test "the sample can't give a class ŋ by spelling it ng'" {
   languages: Languages = Map.of_pairs([("lug", language_file.parse("{sample}\nwords: eŋoma"))])
   expect answer(languages, "lug 1-10 ng") == "Words: bulungi"
   expect answer(languages, "lug 1-10 ng'") fails :untaught_sound
+}
+
+test "the sample's pairs differ in the sound itself wherever they can" {
+  languages: Languages = Map.of_pairs([("lug", language_file.parse(shipped_luganda.utf8_lossy()))])
+  expect answer(languages, "lug 1-6 m").lines()[1] == "Pairs: mala/bala mala/sala mala/yala"
 }
