@@ -1,7 +1,7 @@
 // Chooses an exercise for a class.
 import ./language { Language }
 import ./lessons { Class, LessonRange, is_taught, is_taught_by_sight }
-import ./pairs { Pair, differ_by_one_unit }
+import ./pairs { Pair, differ_by_one_sound }
 import ./sentence { Sentence }
 import ./spelling { Run, Unit, Word }
 
@@ -20,6 +20,20 @@ spec fn is_practice(word: Word, language: Language, covered: [LessonRange], soun
 spec fn is_readable(word: Word, language: Language, covered: [LessonRange]) -> Bool {
   uses_taught_units(word, language, covered)
     or is_taught_by_sight(word.units, language.lessons, covered)
+}
+
+// A practice word, and another of taught units that differs from it by one sound.
+spec fn is_practice_pair(
+  pair: Pair,
+  language: Language,
+  covered: [LessonRange],
+  sound: Unit,
+) -> Bool {
+  language.words.has(pair.word)
+    and is_practice(pair.word, language, covered, sound)
+    and language.words.has(pair.partner)
+    and uses_taught_units(pair.partner, language, covered)
+    and differ_by_one_sound(pair.word, pair.partner)
 }
 
 spec fn qualifies(
@@ -107,14 +121,17 @@ pub fn choose(language: Language, covered: [LessonRange], sound: Unit) -> Exerci
     every word in language.words { not is_practice(word, language, covered, sound) }
   }
 
-  // A pair is such a word, and another of taught units that differs from it by one.
   claim if succeeds {
-    every pair in result.pairs {
-      language.words.has(pair.word)
-        and is_practice(pair.word, language, covered, sound)
-        and language.words.has(pair.partner)
-        and uses_taught_units(pair.partner, language, covered)
-        and differ_by_one_unit(pair.word, pair.partner)
+    every pair in result.pairs { is_practice_pair(pair, language, covered, sound) }
+  }
+
+  // A pair is only left out if there are three others.
+  claim if succeeds { pairs.are_distinct(result.pairs) }
+  claim if succeeds and result.pairs.size < 3 {
+    every pair: Pair {
+      if is_practice_pair(pair, language, covered, sound) {
+        pairs.has_pair(result.pairs, pair.word, pair.partner)
+      }
     }
   }
 

@@ -19,6 +19,7 @@ pub type Language {
 }
   // Each word was split by the whole alphabet, and not by as much of it as had been read by then.
   claim spells_all(@alphabet, @words, @sentences)
+  claim pairs.have_every_pair(@families, @words)
 
 pub fn Language.new(
   take alphabet: Alphabet,
