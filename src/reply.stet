@@ -25,6 +25,30 @@ pub table Refusal  | message: Str {
 
 pub fn of_refusal(refusal: Refusal) -> Text { Label.refusal.prefix + refusal.message }
 
+spec fn line_of(label: Str, items: [[u8]]) -> [[u8]] {
+  if items.is_empty() { [] } else { [label.bytes + items.join(" ")] }
+}
+
+// What a teacher sees of an exercise: the whole text of everything in it, and nothing else.
+pub spec fn text_of(exercise: Exercise) -> [u8] {
+  words = line_of("Words: ", exercise.words.map(word => word.text.bytes))
+  pairs = line_of(
+    "Pairs: ",
+    exercise.pairs.map(pair => pair.word.text.bytes + "/" + pair.partner.text.bytes),
+  )
+  sentence =
+    line_of("Sentence: ", if exercise.sentence is some(sent) { [sent.text.bytes] } else { [] })
+  (words + pairs + sentence).join("\n")
+}
+
+// Only whole words and pairs are left out, never the first of either, and none if they all fit.
+pub spec fn is_fitted(sent: Exercise, chosen: Exercise) -> Bool {
+  sent.words == chosen.words.first_items(max(sent.words.size, 1))
+    and sent.pairs == chosen.pairs.first_items(max(sent.pairs.size, 1))
+    and sent.sentence == chosen.sentence
+    and (sent == chosen or text_of(chosen).size > 256)
+}
+
 // A line with no items is left out.
 fn add_line(edit text: Text, label: Label, items: [Text]) {
   if items.is_empty() { return }
@@ -34,6 +58,7 @@ fn add_line(edit text: Text, label: Label, items: [Text]) {
 }
 
 fn lay_out(exercise: Exercise) -> Text {
+  claim result == text_of(exercise)
   claim if exercise.words.size <= 1 and exercise.pairs.size <= 1 { result.size <= max_bytes }
 
   var text = ""
@@ -46,9 +71,7 @@ fn lay_out(exercise: Exercise) -> Text {
 // Leaves out whole words and pairs, from the end of the longer list, until the rest fit.
 fn fit(take exercise: Exercise) -> Exercise {
   claim lay_out(result).size <= max_bytes
-  claim result.words == (old exercise.words).first_items(max(result.words.size, 1))
-  claim result.pairs == (old exercise.pairs).first_items(max(result.pairs.size, 1))
-  claim result.sentence == old exercise.sentence
+  claim is_fitted(result, old exercise)
 
   while lay_out(exercise).size > max_bytes {
     decreases exercise.words.size + exercise.pairs.size
@@ -65,6 +88,7 @@ fn fit(take exercise: Exercise) -> Exercise {
 
 pub fn of_exercise(take exercise: Exercise) -> Text {
   claim result.size <= max_bytes
+  claim any sent: Exercise { is_fitted(sent, old exercise) and result == text_of(sent) }
 
   lay_out(fit(exercise))
 }
