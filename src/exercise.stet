@@ -46,6 +46,21 @@ spec fn qualifies(
     and any word in sentence.words { is_practice(word, language, covered, sound) }
 }
 
+pub spec fn is_possible(language: Language, covered: [LessonRange], sound: Unit) -> Bool {
+  any word in language.words { is_practice(word, language, covered, sound) }
+    or any sentence in language.sentences { qualifies(sentence, language, covered, sound) }
+}
+
+pub spec fn Exercise.can_be_read(self, language: Language, covered: [LessonRange]) -> Bool {
+  every word in @words { is_readable(word, language, covered) }
+    and every pair in @pairs {
+      is_readable(pair.word, language, covered) and is_readable(pair.partner, language, covered)
+    }
+    and if @sentence is some(sentence) {
+      every word in sentence.words { is_readable(word, language, covered) }
+    }
+}
+
 // Knowing n and y is never enough for ny. A class only sounds out a word that shows a group, with
 // no bar in it, if it was taught that group or a longer unit that holds it, such as nny.
 pub proof fn letters_never_stand_for_a_group(

@@ -22,6 +22,7 @@ data Options is cli.Cli {
 
 // Whatever arrives, nothing large is sent back.
 claim before Udp.reply(_, _, bytes) { bytes.size <= 256 }
+claim never uses Udp.reply except [respond]
 
 data Datagram { sender: net.Peer, bytes: List<u8> }
 
@@ -45,6 +46,14 @@ fn subscriber(address: addr.Addr) -> Text {
 // A sender's address can be forged, and a reply is larger than its request. So a request that's
 // over the limit gets no reply at all, or anyone could use up a teacher's data.
 fn respond(socket: net.Socket, languages: Languages, limit: rate.Rate, datagram: Datagram) {
+  // A teacher gets the whole reply to their own request, and gets it once.
+  claim Udp.reply.calls.size <= 1
+  claim before Udp.reply(_, peer, bytes) {
+    peer == datagram.sender
+      and protocol.reply_to(languages, datagram.bytes) is some(text)
+      and bytes == text.bytes
+  }
+
   sender = datagram.sender.endpoint() else panic("a UDP sender has an address")
   if not rate.spend(limit, subscriber(sender.address), 1) { return }
   reply = protocol.reply_to(languages, datagram.bytes) else return

@@ -23,6 +23,8 @@ pub table Refusal  | message: Str {
   nothing_readable | "nothing with that sound can be read yet. Name all lessons covered, as in 1-8"
 }
 
+pub spec fn refuses(text: Str, refusal: Refusal) -> Bool { text == "Sorry: " + refusal.message }
+
 pub fn of_refusal(refusal: Refusal) -> Text { Label.refusal.prefix + refusal.message }
 
 spec fn line_of(label: Str, items: [[u8]]) -> [[u8]] {
