@@ -30,8 +30,10 @@
 - Three pairs are chosen if there are three. Within each of those two kinds, every family of words,
   such as all those like `_ala`, gives one pair before any gives a second.
 - The sentence is the one with the most words that practise the sound, or the earliest in a tie.
+- A reply that's too long loses its last word or pair, from the longer list, and a pair in a tie.
 - An apostrophe or a hyphen in a word is a unit or part of one, and has to be taught.
-- One spelling has to be split the same way throughout a file.
+- One spelling has to be split the same way throughout a file. A bar can't part a letter from an
+  accent that would be shown as one character with it.
 - A request that names a lesson past the last one is refused. A number that the file skips teaches
   nothing.
 - There's no reply to a datagram that's empty, too long or over the rate limit, that isn't one line

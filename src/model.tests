@@ -1,120 +1,161 @@
-// Tests whole replies against a slow model of SPEC.md, on generated languages. The model knows each
-// word's sounds from the start, and shares no code with the server.
+// Tests whole replies against a slow model of SPEC.md and NOTES.md, on generated languages. The
+// model shares no code with the server.
+import random
+import ./courses { Course, Spoken }
 import ./language_file
 import ./protocol
 
-type Sound = a | n | y | ny
-type Number = Int where 1 <= it <= 3
-data Spoken { first: Sound, rest: List<Sound> }
+data Class { course: read Course, covered: List<Int>, sound: Text }
 
-data Course {
-  lesson_of: [Number; 4],  // for each sound
-  sight_words: List<(Number, Spoken)>,
-  words: List<Spoken>,
-  sentences: List<(Spoken, Spoken)>,
+fn Class.knows(self, sound: Str) -> Bool {
+  @course.lesson_of.get(sound) is some(number) and @covered.has(number)
 }
 
-fn Spoken.sounds(self) -> List<Sound> {
-  var sounds: List<Sound> = [@first]
-  sounds.extend(@rest.first_items(2))  // Short words make pairs more often.
-  sounds
+fn Class.sounds_out(self, word: Spoken) -> Bool { word.sounds.all(sound => @knows(sound)) }
+
+fn Class.reads(self, word: Spoken) -> Bool {
+  @sounds_out(word)
+    or @course.sight_words.any(
+      ((number, known)) => @covered.has(number) and known.sounds == word.sounds
+    )
 }
 
-fn Spoken.shown(self) -> Text { @sounds().map(sound => sound.name).join("") }
+fn Class.practises(self, word: Spoken) -> Bool { word.sounds.has(@sound) and @sounds_out(word) }
 
-// An n and then a y are read as ny, so this is what a child really has to know.
-fn Spoken.heard(self) -> List<Sound> {
-  var heard = List<Sound>()
-  for sound in @sounds() {
-    if sound is :y and heard.last() == :n { heard[heard.size - 1] = :ny } else { heard.push(sound) }
+fn word_list(course: Course) -> List<Spoken> {
+  var words = List<Spoken>()
+  for word in course.words {
+    if not words.any(earlier => earlier.sounds == word.sounds) { words.push(word) }
   }
 
-  heard
+  words.sorted_by(word => word.sounds.size)
 }
 
-fn Course.file(self) -> Text {
-  var file = "units: a n y ny\n"
-  for number in 1..=3 {
-    taught = Sound.all.filter(sound => @lesson_of[Int(sound)] == number)
-    file.add("lesson {number}: {taught.map(sound => sound.name).join(" ")}\n")
+// Whether both words have a sound at the gap, and are alike everywhere else.
+fn match_around(a: Spoken, b: Spoken, gap: Int) -> Bool {
+  if a.sounds.size != b.sounds.size { return false }
+  for at in 0..a.sounds.size {
+    if at != gap and a.sounds[at] != b.sounds[at] { return false }
   }
 
-  for (number, word) in @sight_words { file.add("sight {number}: {word.shown()}\n") }
-  for word in @words { file.add("words: {word.shown()}\n") }
-  for (first, second) in @sentences { file.add("sentence: {first.shown()}, {second.shown()}!\n") }
-
-  file
+  a.sounds[gap] is not "'" | "-" and b.sounds[gap] is not "'" | "-"
 }
 
-fn one_sound_apart(a: [Sound], b: [Sound]) -> Bool {
-  a.size == b.size and List.filled_by(a.size, at => at).count(at => a[at] != b[at]) == 1
-}
-
-// All that a reply may hold.
-data Allowed { words: Set<Text> = Set(), pairs: Set<Text> = Set(), sentences: Set<Text> = Set() }
-
-fn Course.sounds_out(self, covered: [Number], word: Spoken) -> Bool {
-  word.heard().all(sound => covered.has(@lesson_of[Int(sound)]))
-}
-
-fn Course.reads(self, covered: [Number], word: Spoken) -> Bool {
-  @sounds_out(covered, word)
-    or @sight_words.any(((number, known)) => covered.has(number) and known.shown() == word.shown())
-}
-
-fn Course.practises(self, covered: [Number], sound: Sound, word: Spoken) -> Bool {
-  @sounds_out(covered, word) and word.heard().has(sound)
-}
-
-fn Course.allowed(self, covered: [Number], sound: Sound) -> Allowed {
-  var allowed = Allowed {}
-  for word in @words.filter(each => @practises(covered, sound, each)) {
-    allowed.words.add(word.shown())
-    for other in @words {
-      if @sounds_out(covered, other) and one_sound_apart(word.heard(), other.heard()) {
-        allowed.pairs.add("{word.shown()}/{other.shown()}")
+// Families are in the order of their first words, and then of their gaps.
+fn Class.pairs(self, words: [Spoken], contrasting: Bool) -> List<Text> {
+  var by_family = Map<(Int, Int), List<Text>>()
+  for at, word in words {
+    if not @practises(word) { continue }
+    for gap, sound in word.sounds {
+      if (sound == @sound) != contrasting { continue }
+      for other in if contrasting { words } else { words[at + 1..] } {
+        if match_around(word, other, gap) and other.sounds[gap] != @sound and @sounds_out(other) {
+          first =
+            words.find_where(each => match_around(word, each, gap)) else panic("it matches itself")
+          by_family.get_or_insert((first, gap), []).push("{word.shown}/{other.shown}")
+        }
       }
     }
   }
 
-  for (first, second) in @sentences {
-    has_sound = @practises(covered, sound, first) or @practises(covered, sound, second)
-    if has_sound and @reads(covered, first) and @reads(covered, second) {
-      allowed.sentences.add("{first.shown()}, {second.shown()}!")
+  families = by_family.entry_list().sorted_by(entry => entry.key)
+  families.map(family => family.value[0]) + families.flat_map(family => copy family.value[1..])
+}
+
+fn lay_out(words: [Text], pairs: [Text], sentence: Text?) -> Text {
+  var lines = List<Text>()
+  if not words.is_empty() { lines.push("Words: {words.join(" ")}") }
+  if not pairs.is_empty() { lines.push("Pairs: {pairs.join(" ")}") }
+  if sentence is some(text) { lines.push("Sentence: {text}") }
+  lines.join("\n")
+}
+
+// What the generated requests have to reach, for the test to be worth much.
+type Case =
+  | untaught
+  | nothing_readable
+  | group
+  | bar
+  | sight_word
+  | both_kinds_of_pair
+  | word_left_out
+  | pair_left_out
+
+fn Class.expected_reply(self, edit reached: Set<Case>) -> Text {
+  advice = "Name all lessons covered, as in 1-8"
+  if not @knows(@sound) {
+    reached.add(:untaught)
+    return "Sorry: those lessons don't teach that sound. {advice}"
+  }
+
+  listed = word_list(@course)
+  practice = listed.filter(word => @practises(word))
+  qualifying = @course.sentences.filter(
+    each => each.words.all(word => @reads(word)) and each.words.any(word => @practises(word))
+  )
+  if practice.is_empty() and qualifying.is_empty() {
+    reached.add(:nothing_readable)
+    return "Sorry: nothing with that sound can be read yet. {advice}"
+  }
+
+  ranked = qualifying.sorted_by(each => -each.words.count(word => @practises(word)))
+  best = ranked.first()
+  contrasting = @pairs(listed, contrasting: true)
+  sharing = @pairs(listed, contrasting: false)
+  if @course.script.groups.has(@sound) { reached.add(:group) }
+  if practice.first() is some(word) and word.written.has('|') { reached.add(:bar) }
+  if best is some(sent) and not sent.words.all(word => @sounds_out(word)) {
+    reached.add(:sight_word)
+  }
+
+  if 1 <= contrasting.size <= 2 and not sharing.is_empty() { reached.add(:both_kinds_of_pair) }
+
+  var words = practice.first_items(6).map(word => word.shown), pairs = contrasting + sharing
+  pairs.truncate(3)
+  while lay_out(words, pairs, best?.shown).size > 256 {
+    if pairs.size >= words.size {
+      reached.add(:pair_left_out)
+      _ = pairs.pop()
+    } else {
+      reached.add(:word_left_out)
+      _ = words.pop()
     }
   }
 
-  allowed
+  lay_out(words, pairs, best?.shown)
 }
 
-fn part(reply: Str, label: Str) -> Text {
-  reply.lines().filter_map(line => line.strip_prefix(label)).join("\n")
-}
+const lesson_lists: List<(Str, List<Int>)> = [
+  ("1-4", [1, 2, 3, 4]),
+  ("2-4", [2, 3, 4]),
+  ("4, 1-2", [1, 2, 4]),
+  ("1-3,2", [1, 2, 3]),
+  ("3", [3]),
+]
 
-test "a reply has only what the model allows, and lacks no part that it could have" (
-  course: Course,
-  first: Number,
-  others: List<Number>,
-  sound: Sound,
-) {
-  covered = others + [first]
-  request = "x {covered.map(number => "{number}").join(",")} {sound.name}"
+// Asks for each sound of one language.
+fn compare_replies(seed: Int) -> Set<Case> {
+  var rng = random.new(seed), reached = Set<Case>()
+  course = courses.make_course(edit rng)
   languages: protocol.Languages = Map.of_pairs([("x", language_file.parse(course.file()))])
-  reply = protocol.reply_to(languages, request) else panic("a request gets a reply")
-  allowed = course.allowed(covered, sound)
+  for sound in course.script.units() {
+    (lessons, covered) = lesson_lists[rng.below(lesson_lists.size)]
+    typed = if sound == "ŋ" and rng.chance(0.5) { course.script.typed_form() } else { sound }
+    var request = "x {lessons} {typed}"
+    if rng.chance(0.5) {
+      request = request.upper_ascii().replace("'", "’").replace("é", "e\u{301}")
+    }
 
-  words = part(reply, "Words: ")
-  expect words.words().all(word => allowed.words.has(word))
-  expect Set.of(words.words().list()).size == min(6, allowed.words.size)
-
-  pairs = part(reply, "Pairs: ")
-  expect pairs.words().all(pair => allowed.pairs.has(pair))
-  expect pairs.is_empty() == allowed.pairs.is_empty()
-
-  sentence = part(reply, "Sentence: ")
-  expect if sentence.is_empty() {
-    allowed.sentences.is_empty()
-  } else {
-    allowed.sentences.has(sentence)
+    expected = Class { course, covered, sound }.expected_reply(edit reached)
+    expect protocol.reply_to(languages, request) == expected
   }
+
+  reached
+}
+
+test "every reply is just what the model gives" (seed: Int) { _ = compare_replies(seed) }
+
+test "the model agrees in each kind of case, on several languages" {
+  reached = List.filled_by(150, seed => compare_replies(seed))
+  expect Case.all.filter(case => reached.count(cases => cases.has(case)) < 5) == []
 }
