@@ -81,6 +81,18 @@ test "a typed form can't stand for two sounds" {
     == ["2: 'ny' already names a sound", "4: 'q' already names a sound"]
 }
 
+test "a typed form has to stand for a unit, and capitals don't make it a new one" {
+  expect mistakes_in("units: n'\ntyped q: ŋ\ntyped N’: ny")
+    == ["3: 'ŋ' isn't listed under units", "4: 'n’' already names a sound"]
+}
+
+test "a group is kept whole however the educator typed it in the alphabet" {
+  expect words_of("units: n g ' é NG’ e\u{301}e\u{301}\nwords: ng'éé") == ["ng'|éé"]
+  expect words_of("units: a ŋ ŋ\u{301}\nwords: ŋ\u{301}a") == ["ŋ\u{301}|a"]
+  expect mistakes_in("units: ' ŋ\ntyped N’: Ŋ\nwords: n'a")
+    == ["4: 'n'a' has 'n'', which is how a sound is typed: write that sound's unit, or add a bar"]
+}
+
 test "a typed form in a word isn't taken for its letters, wherever its line is" {
   advice = "has 'ng'', which is how a sound is typed: write that sound's unit, or add a bar"
   expect mistakes_in("words: ang'oma\ntyped ng': ŋ\nunits: g ng ŋ '") == ["2: 'ang'oma' {advice}"]

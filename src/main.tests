@@ -45,6 +45,29 @@ test "a language is known by its file's name" {
   })
 }
 
+test "each language has its own groups" {
+  course = "lesson 1: a n y\nwords: na nya"
+  scenarios.run(
+    main,
+    settings: arguments,
+    files: [
+      ("languages/one.txt", "units: a n y ny\n{course}"),
+      ("languages/two.txt", "units: a n y\n{course}"),
+    ],
+    () => {
+      expect ask("one 1 a") == "Words: na"
+      expect ask("two 1 a") == "Words: na nya"
+    },
+  )
+}
+
+test "a reply that's sent back to the server isn't answered" {
+  with_server(() => {
+    expect ask("Words: maama") == ""
+    expect ask("lug 1 m") == "Words: maama"
+  })
+}
+
 test "the same request gives the same exercise, after others and after a restart" {
   with_server(() => {
     first = ask("lug 1-5 ny")
@@ -72,6 +95,18 @@ test "an address gets 120 replies in a minute, from whatever ports" {
     wait(1m)
     expect ask("lug 1 m") == "Words: maama"
   })
+}
+
+test "--per-minute sets the limit" {
+  scenarios.run(
+    main,
+    settings: arguments + ["--per-minute", "2"],
+    files: [("languages/lug.txt", samples.luganda)],
+    () => {
+      for _ in 0..2 { expect ask("lug 1 m") == "Words: maama" }
+      expect ask("lug 1 m") == ""
+    },
+  )
 }
 
 fn subscriber_at(address: Str) -> Text? { subscriber(try addr.parse(address)) }

@@ -31,6 +31,11 @@ test "a request that can't be met is told why" {
   expect ask("lug 5 ny") fails :nothing_readable
 }
 
+test "a lesson that the file skips may be named, and teaches nothing" {
+  language = language_file.parse("units: a m o\nlesson 1: a m\nlesson 3: o\nwords: ma mo")
+  expect answer(Map.of_pairs([("lug", language)]), "lug 1-2 m") == "Words: ma"
+}
+
 test "the same lessons give the same exercise, however they're listed" {
   expect ask(each("lug 5,4,3,2,1 ny", "LUG 1-4, 2-5 Ny")) == ask("lug 1-5 ny")
 }

@@ -1,4 +1,4 @@
-// Runs the built server on a real socket, with a language file and a request of the largest sizes.
+// Runs the built server on real sockets, for the largest sizes and for several addresses.
 import exec
 import io
 import net
@@ -44,16 +44,27 @@ fn check_many_phones(port: net.Port, request: Str, expected: Str) {
   }
 }
 
-fn main() {
+fn start_server(port: net.Port, per_minute: Int = 120) -> exec.Child {
   program = Env.get("PROGRAM") else panic("PROGRAM isn't set")
-  port = settings.port("PORT") else panic("PORT isn't set")
-  io.make_folders("languages")
-  io.save("languages/big.txt", largest_language())
-
-  command = exec.any_program(program, ["--listen", "127.0.0.1:{port}", "--languages", "languages"])
+  command = exec.any_program(program, [
+    "--listen",
+    "127.0.0.1:{port}",
+    "--languages",
+    "languages",
+    "--per-minute",
+    "{per_minute}",
+  ])
   :started(server) = exec.start(command, exec.Start { output: :pipe, error: :inherit })
     else panic("the server didn't start")
-  if Exec.stream(server, :output)?.next() is none { panic("the server didn't start") }
+  server
+}
+
+fn is_listening(server: exec.Child) -> Bool { Exec.stream(server, :output)?.next() is not none }
+
+fn check_largest_sizes(port: net.Port) {
+  io.save("languages/big.txt", largest_language())
+  server = start_server(port)
+  if not is_listening(server) { panic("the server didn't start") }
 
   check_many_phones(port, "big {"1,".repeat(252)}1 é", "Words: ééé")
   check_many_phones(
@@ -63,4 +74,38 @@ fn main() {
   )
 
   if exec.stop(server, :term, 10s) is not :exited(0) { panic("the server didn't stop cleanly") }
+}
+
+fn check_larger_file_is_refused(port: net.Port) {
+  io.save("languages/big.txt", largest_language() + " ")
+  server = start_server(port)
+  if is_listening(server) or exec.wait_for_end(server) is not :exited(2) {
+    panic("a file over 1 MiB wasn't refused")
+  }
+}
+
+// The phones of src/main.tests all have one address, so this needs real sockets.
+fn check_each_address_has_its_own_limit(port: net.Port) {
+  io.save("languages/big.txt", "units: a\nlesson 1: a\nwords: a")
+  server = start_server(port, per_minute: 1)
+  if not is_listening(server) { panic("the server didn't start") }
+
+  for phone in [net.listen_udp("127.0.0.2", port), net.listen_udp("127.0.0.3", port)] {
+    if Udp.send(phone, "127.0.0.1", port, "big 1 a") is not :sent {
+      panic("the request wasn't sent")
+    }
+
+    reply = receive(phone)
+    if reply != "Words: a" { panic("wrong reply: {reply}") }
+  }
+
+  if exec.stop(server, :term, 10s) is not :exited(0) { panic("the server didn't stop cleanly") }
+}
+
+fn main() {
+  port = settings.port("PORT") else panic("PORT isn't set")
+  io.make_folders("languages")
+  check_largest_sizes(port)
+  check_larger_file_is_refused(port)
+  check_each_address_has_its_own_limit(port)
 }
