@@ -51,13 +51,14 @@ pub spec fn is_possible(language: Language, covered: [LessonRange], sound: Unit)
     or any sentence in language.sentences { qualifies(sentence, language, covered, sound) }
 }
 
+// The words have to be the language's own, or nya could pass as a word of n, y and a.
 pub spec fn Exercise.can_be_read(self, language: Language, covered: [LessonRange]) -> Bool {
-  every word in @words { is_readable(word, language, covered) }
-    and every pair in @pairs {
-      is_readable(pair.word, language, covered) and is_readable(pair.partner, language, covered)
-    }
+  every word in @words + @pairs.map(pair => pair.word) + @pairs.map(pair => pair.partner) {
+    language.words.has(word) and is_readable(word, language, covered)
+  }
     and if @sentence is some(sentence) {
-      every word in sentence.words { is_readable(word, language, covered) }
+      language.sentences.has(sentence)
+        and every word in sentence.words { is_readable(word, language, covered) }
     }
 }
 
@@ -146,6 +147,17 @@ pub fn choose(language: Language, covered: [LessonRange], sound: Unit) -> Exerci
     every pair: Pair {
       if is_practice_pair(pair, language, covered, sound) {
         pairs.has_pair(result.pairs, pair.word, pair.partner)
+      }
+    }
+  }
+
+  // One that doesn't contrast the sound comes after all that do.
+  claim if succeeds {
+    every at, sent in result.pairs {
+      sent.contrasts(sound) or every pair: Pair {
+        if is_practice_pair(pair, language, covered, sound) and pair.contrasts(sound) {
+          pairs.has_pair(result.pairs[..at], pair.word, pair.partner)
+        }
       }
     }
   }
