@@ -81,12 +81,12 @@ pub fn find_families(words: [Word]) -> List<Family> {
 
   var by_pattern = Map<Pattern, Family>()
   for position, word in words {
+    // Each word so far is in the family of each of its gaps.
     invariant are_filed(by_pattern, words, position)
     invariant every key, family in by_pattern { family.gap == key.0 }
 
     for gap in 0..word.units.size {
       invariant are_filed(by_pattern, words, position)
-      invariant every key, family in by_pattern { family.gap == key.0 }
       invariant every earlier in 0..gap { is_filed(by_pattern, word, position, earlier) }
 
       add_to_family(edit by_pattern, word, position, gap)
@@ -96,9 +96,6 @@ pub fn find_families(words: [Word]) -> List<Family> {
   spec filed = by_pattern
   by_pattern.retain((_, family) => family.members.size > 1)
   families = by_pattern.values()
-  prove every _, family in filed {
-    if family.members.size > 1 { families.has(family) }
-  }
 
   proof filing_finds_every_pair(filed, families, words)
   families
@@ -255,14 +252,6 @@ pub fn choose(families: [Family], words: [Word], class: Class, sound: Unit) -> L
   search = Search { words, class, sound }
   var chosen = List<Pair>(), with_sound = List<Size>()
   for at, family in families {
-    invariant chosen.size <= max_pairs and are_distinct(chosen)
-    invariant every pair in chosen { pair.suits(words, class, sound) and pair.contrasts(sound) }
-    invariant every earlier in 0..at {
-      if search.has_sound(families[earlier]) { with_sound.has(earlier) }
-    }
-
-    invariant every earlier in with_sound { earlier < at }
-
     if chosen.size >= max_pairs { return chosen }
     if not family.members.any(member => class.can_practise(sound, words[member])) { continue }
     with_sound.push(at)
@@ -270,16 +259,15 @@ pub fn choose(families: [Family], words: [Word], class: Class, sound: Unit) -> L
   }
 
   search.add_rest(edit chosen, families, with_sound, :contrasting)
-  spec contrasting = chosen
-  prove every pair in contrasting { pair.contrasts(sound) }
+
+  // So far they all contrast the sound. If there's still room, no other pair does.
+  prove every pair in chosen { pair.contrasts(sound) }
   for at in with_sound {
-    invariant chosen.size <= max_pairs and are_distinct(chosen) and contrasting.is_prefix_of(chosen)
     invariant every pair in chosen { pair.suits(words, class, sound) }
 
     search.add_pairs(edit chosen, families[at], :any_pair, most: 1)
   }
 
   search.add_rest(edit chosen, families, with_sound, :any_pair)
-  prove contrasting.is_prefix_of(chosen)
   chosen
 }

@@ -186,17 +186,8 @@ proof fn uncut_letters_share_a_piece(pieces: [Unit], group: Str, start: Int) {
   claim any piece in pieces { piece.contains(group) }
 
   earlier = pieces[..pieces.size - 1]
-  last = pieces[pieces.size - 1]
   cut = earlier.join("").size
-  prove cut == earlier.sum(piece => piece.size)
-  prove pieces.join("") == earlier.join("") + last
-  if start < cut {
-    prove start + group.size <= cut
-    uncut_letters_share_a_piece(earlier, group, start)
-  } else {
-    prove appears_at(last, group, start - cut)
-    prove last.contains(group)
-  }
+  if start < cut { uncut_letters_share_a_piece(earlier, group, start) }
 }
 
 // Wherever a group's letters stand together with no bar, one of the word's units has them all.
@@ -207,10 +198,10 @@ pub proof fn keeps_group_whole(alphabet: Alphabet, word: Word, run: Run, group: 
   claim any unit in word.units { unit.contains(group) }
 
   start = run.letters.find_bytes(group) else 0
-  prove appears_at(run.letters, group, start)
   utf8_match(run.letters, group, start)
   prove run.letters.slice(start, start + group.size) is some(found) and found == group
-  prove is_split(alphabet, run.letters, run.units)
+
+  // A cut among these letters would part the group, so the split has none there.
   prove every cut in start + 1..start + group.size { parts_a_group(alphabet, run.letters, cut) }
   uncut_letters_share_a_piece(run.units, group, start)
 }

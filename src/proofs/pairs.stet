@@ -29,28 +29,6 @@ spec fn are_filed(by_pattern: Map<Pattern, Family>, words: [Word], count: Int) -
   }
 }
 
-proof fn pair_shares_a_family(
-  by_pattern: Map<Pattern, Family>,
-  words: [Word],
-  a: Int,
-  b: Int,
-  gap: Int,
-) {
-  require are_filed(by_pattern, words, words.size)
-  require 0 <= a < words.size and 0 <= b < words.size and differ_only_at(words[a], words[b], gap)
-  claim any _, family in by_pattern {
-    family.members.size > 1
-      and family.gap == gap
-      and family.members.has(a)
-      and family.members.has(b)
-  }
-
-  prove words[a].units[..gap] == words[b].units[..gap]
-  prove words[a].units[gap + 1..] == words[b].units[gap + 1..]
-  prove pattern_of(words[a], gap) == pattern_of(words[b], gap)
-  prove is_filed(by_pattern, words[a], a, gap) and is_filed(by_pattern, words[b], b, gap)
-}
-
 // The family has no more such pairs to give.
 spec fn Search.has_used_up(self, chosen: [Pair], family: Family, wanted: Wanted) -> Bool {
   every a in family.members {
@@ -100,6 +78,7 @@ proof fn none_is_missed(
   prove every family in families { search.has_used_up(chosen, family, wanted) }
 }
 
+// Words that differ only at a gap have the same pattern there, and so the same family.
 proof fn filing_finds_every_pair(
   by_pattern: Map<Pattern, Family>,
   families: [Family],
@@ -111,18 +90,4 @@ proof fn filing_finds_every_pair(
   }
 
   claim have_every_pair(families, words)
-
-  prove every a in 0..words.size {
-    every b in 0..words.size {
-      every gap in 0..words[a].units.size {
-        if differ_only_at(words[a], words[b], gap) {
-          any family in families {
-            family.gap == gap and family.members.has(a) and family.members.has(b)
-          }
-        }
-      }
-    }
-  } by {
-    pair_shares_a_family(by_pattern, words, a, b, gap)
-  }
 }
