@@ -50,29 +50,55 @@ sound. Files are read when the server starts. If one has mistakes, the server li
 exits with 2.
 
 ## What's proved and what's tested
+The proofs start from a request and a language as they were read, and end at the bytes that are
+handed to the socket. They cover calls that return, and don't rule out a panic.
+
 Proved, for any language and any lessons:
-- When letters with no bar between them are split, the pieces are units of the language, they spell
-  those letters, and none ends inside a group. That a well-spelled word is accepted is only tested.
-- Each word that's chosen, alone or in a pair, is the educator's and uses only units from the covered
-  lessons. Each word of the sentence does too, or is a sight word from those lessons.
-- Each practice word has the sound, as do the first word of a pair and some word of the sentence.
-- The words of a pair differ by exactly one unit.
-- If a word qualifies, one is chosen, and so is a sentence.
-- No reply is over 256 bytes. Fitting one only leaves out whole words and pairs, and it keeps the
-  first word, the first pair and the sentence.
+- **The reply.** It goes to whoever asked, at most once, and is never over 256 bytes. It's the
+  exercise for the request's language, lessons and sound, or the refusal that applies. If the
+  lessons exist and teach the sound, and a word or a sentence qualifies, it isn't a refusal.
+- **Readable words.** Each word that's sent, alone or in a pair, is in the language's list and uses
+  only units from the covered lessons. Each word of the sentence uses only those units too, or is a
+  sight word from those lessons.
+- **Groups.** Every word of a language is split into that language's units, and only a bar parts a
+  group or a typed form. So a class only has to sound out an unbarred `ny` if it was taught `ny`, or
+  a longer unit that holds it, such as `nny`.
+- **Practice.** Each practice word has the sound, as do the first word of a pair and some word of the
+  sentence. If a word qualifies, one is sent, and so is a sentence.
+- **Pairs.** Their words differ by exactly one unit, which isn't an apostrophe or a hyphen. Three
+  different pairs are chosen, or all of them if there are fewer. One that has the sound in both words
+  and differs elsewhere is only chosen after all those that differ in the sound itself.
+- **Whole words.** A word's text is what it was read from, without the bars. A sentence's text has
+  each of its words whole and in order, and a reply has the whole text of all that's in it. Fitting
+  only leaves out whole words and pairs, and none if they all fit. It keeps the first word, the first
+  pair and the sentence.
 
 The same request gives the same exercise while the files are unchanged: the compiler checks that a
 reply is worked out from nothing but the request and the loaded languages.
 
-Only tested: reading requests and files (including capitals, accents, bars and finding a sentence's
-words), passing the request's lessons and sound to the chooser, writing the chosen words out as text,
-finding a pair when there is one, the order of choices, the refusals and the rate limit.
-src/model.tests checks whole replies against a separate model, on generated languages.
+Checked on every word as a file is loaded, in a way that no code can skip:
+- Its units spell the text that a child sees, apart from capitals and how an accent or an apostrophe
+  was typed.
+- In a sentence, there are only spaces and punctuation around it.
+
+Only tested:
+- Reading a request, and which datagrams get no reply.
+- Reading a file's lines into its units, lessons, words and sentences, and that a good one is accepted.
+- Which capitals, accents and apostrophes count as the same, and which marks are punctuation. The
+  proofs and the checks above take those from `spelling.normalize` and `sentence.is_punctuation`.
+- Which words, sentence and pairs of a kind are preferred, how many words are sent, and how much is
+  left out of a reply that's too long.
+- That a reply is sent at all, and the rate limit.
+
+src/spelling_model.tests and src/model.tests compare splits and whole replies with separate models,
+on generated languages that have overlapping groups, bars, capitals, accents, apostrophes, typed
+forms and replies that have to be fitted.
 
 ## Layout
 | In src/ | |
 |-|-|
 | main, protocol, reply | the socket, reading a request, and writing a reply that fits |
 | loading, language_file, language | the educators' files |
-| spelling, lessons | splitting words, and what a class knows |
+| spelling, sentence, lessons | splitting words and sentences, and what a class knows |
 | exercise, pairs | choosing what to send |
+| proofs/pairs | the lemmas that show that no pair is missed |
