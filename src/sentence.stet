@@ -66,7 +66,15 @@ pub fn Sentence.read(alphabet: Alphabet, written: Str) -> Sentence fails Sentenc
 
   tokens = unicode.words(written).map(each => read_token(alphabet, each))
   text = SentenceText.of(tokens.map(token => token.text()).join(" ")) else fail :too_long
-  words = tokens.filter_map(token => token.word)
+
+  // The words are moved out, since requests were measured to be slower over copies of them.
+  spec all_tokens = tokens
+  var words = List<Word>()
+  words.reserve(tokens.size)
+  for token in take tokens {
+    if take token.word is some(word) { words.push(word) }
+  }
+
   if words.is_empty() { fail :no_words }
-  Sentence { text, words, tokens: proof_only(tokens) }
+  Sentence { text, words, tokens: proof_only(all_tokens) }
 }
