@@ -199,7 +199,6 @@ pub proof fn keeps_group_whole(alphabet: Alphabet, word: Word, run: Run, group: 
 
   start = run.letters.find_bytes(group) else 0
   utf8_match(run.letters, group, start)
-  prove run.letters.slice(start, start + group.size) is some(found) and found == group
 
   // A cut among these letters would part the group, so the split has none there.
   prove every cut in start + 1..start + group.size { parts_a_group(alphabet, run.letters, cut) }
