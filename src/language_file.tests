@@ -104,3 +104,7 @@ test "a typed form's letters may be parted by a bar, or be inside a unit" {
   expect words_of("units: a n g ng ŋ '\ntyped ng': ŋ\nwords: ng|'a ŋa") == ["ŋ|a", "ng|'|a"]
   expect words_of("units: a ŋ ngw\ntyped ng: ŋ\nwords: ngwa") == ["ngw|a"]
 }
+
+test "a comment ends at a carriage return, and doesn't hide the group below it" {
+  expect words_of("units: a n y\n# Groups\runits: ny\nwords: nya") == ["ny|a"]
+}
