@@ -108,3 +108,39 @@ test "a typed form's letters may be parted by a bar, or be inside a unit" {
 test "a comment ends at a carriage return, and doesn't hide the group below it" {
   expect words_of("units: a n y\n# Groups\runits: ny\nwords: nya") == ["ny|a"]
 }
+
+// The mandatory breaks of Unicode's line breaking algorithm.
+const line_endings: [Str; 8] = [
+  "\n",
+  "\r\n",
+  "\r",
+  "\u{b}",
+  "\u{c}",
+  "\u{85}",
+  "\u{2028}",
+  "\u{2029}",
+]
+
+type Ending = Int where 0 <= it < 8
+
+test "a file means the same however each of its lines ends" (endings: [Ending; 9]) {
+  lines: [Str; 9] = [
+    "# Letters",
+    "units: a m n y ŋ  # and groups",
+    "units: ny",
+    "typed ng: ŋ",
+    "lesson 1: a m",
+    "sight 1: na",
+    "words: nyama",
+    "sentence: Mama.",
+    "sentence: Na mama.",
+  ]
+  var file = ""
+  for at, line in lines { file.add(line + line_endings[endings[at]]) }
+
+  (language, expected) = (parse(file), parse(lines.join("\n")))
+  expect language.alphabet == expected.alphabet and language.lessons == expected.lessons
+  expect words_of(file) == ["ny|a|m|a"]
+  expect language.sentences.map(sentence => sentence.text) == ["Mama.", "Na mama."]
+  expect mistakes_in(file + "mama") == ["11: start the line with a heading, such as 'words:'"]
+}
