@@ -13,6 +13,15 @@ type BadLine { advice: Text }
 // In "lesson 2: k u", the heading is ["lesson", "2"].
 type Line { number: Int, heading: List<Text>, body: Text }
 
+// `Str.lines` only knows LF and CR LF, but an editor may begin a new line at any of these too.
+fn is_other_line_break(c: Char) -> Bool {
+  c is '\r' | '\u{b}' | '\u{c}' | '\u{85}' | '\u{2028}' | '\u{2029}'
+}
+
+fn split_lines(text: Str) -> List<Str> {
+  text.lines().flat_map(line => unicode.split_where(line, is_other_line_break))
+}
+
 fn parse_line(number: Int, text: Str) -> Line? {
   content = unicode.trim(text.cut('#').0)
   if content.is_empty() { return none }
@@ -133,7 +142,7 @@ fn Reader.add_line(edit self, line: Line) {
 // Fails with the first mistake of each line that has any.
 pub fn parse(text: Str) -> Language fails Mistakes {
   var lines = List<Line>()
-  for index, written in text.lines() {
+  for index, written in split_lines(text) {
     if parse_line(index + 1, written) is some(line) { lines.push(line) }
   }
 
