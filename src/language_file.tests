@@ -144,3 +144,8 @@ test "a file means the same however each of its lines ends" (endings: [Ending; 9
   expect language.sentences.map(sentence => sentence.text) == ["Mama.", "Na mama."]
   expect mistakes_in(file + "mama") == ["11: start the line with a heading, such as 'words:'"]
 }
+
+test "a stray mark can't keep a typed form or a group from being found in words" {
+  line = each("typed ng',: ŋ", "typed \"ng'\": ŋ", "typed ng'\u{200b}: ŋ", "units: ng'\u{fe0f}")
+  expect words_of("units: a n g ŋ '\n{line}\nwords: ng'a") fails Mistakes { .. }
+}
