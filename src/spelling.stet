@@ -19,6 +19,18 @@ pub fn normalize(text: Str) -> Text {
   unicode.nfc(unicode.lower(text)).replace("’", "'").replace("‘", "'").replace("ʼ", "'")
 }
 
+// Unicode counts some invisible characters as letters or marks.
+fn is_spelling_char(c: Char) -> Bool {
+  (unicode.is_letter(c) or unicode.category(c).label.starts_with("M") or c is '\'' | '-')
+    and not unicode.is_default_ignorable(c)
+}
+
+fn can_be_unit(text: Str) -> Bool { text.char_list().all(is_spelling_char) }
+
+fn can_be_typed_form(text: Str) -> Bool {
+  text.char_list().all(c => is_spelling_char(c) or c is '0'..='9' | '*' | '+')
+}
+
 // All of a language's units, including any that no lesson teaches.
 pub type Alphabet {
   units: Set<Unit> = Set(),
@@ -27,6 +39,10 @@ pub type Alphabet {
 }
   claim every unit in @units { unit.size <= @longest }
   claim every typed, _ in @typed_forms { typed.size <= @longest }
+
+  // With a stray mark, as in "ny,", a group would be in no word, and so ny would be split in two.
+  claim every unit in @units { can_be_unit(unit) }
+  claim every typed, _ in @typed_forms { can_be_typed_form(typed) }
 
 pub fn Alphabet.new() -> Alphabet { Alphabet {} }
 
