@@ -33,18 +33,9 @@ fn Line.mistake(self, bad: BadLine) -> Mistake {
   Mistake { line_number: @number, advice: bad.advice }
 }
 
-fn is_spelling_char(c: Char) -> Bool {
-  unicode.is_letter(c) or unicode.category(c).label.starts_with("M") or c is '\'' | '-'
-}
-
-// A stray comma has to be refused. With "ny," as the unit, ny would be split into n and y.
 fn add_units(edit alphabet: Alphabet, body: Str) {
   for written in unicode.words(body) {
-    if not spelling.normalize(written).char_list().all(is_spelling_char) {
-      fail BadLine { advice: "'{written}' can't be a unit: use letters, with spaces between units" }
-    }
-
-    alphabet.add(written)
+    alphabet.add(written) catch e { fail BadLine { advice: "'{written}' {e.advice}" } }
   }
 }
 
@@ -62,7 +53,10 @@ fn add_typed_form(edit alphabet: Alphabet, written: Str, body: Str) {
     fail BadLine { advice: "'{written}' already names a sound" }
   }
 
-  alphabet.add_typed_form(written, read_unit(alphabet, unicode.trim(body)))
+  unit = read_unit(alphabet, unicode.trim(body))
+  alphabet.add_typed_form(written, unit) catch e {
+    fail BadLine { advice: "'{written}' {e.advice}" }
+  }
 }
 
 // Reads the other lines, once the alphabet is complete.

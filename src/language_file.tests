@@ -149,3 +149,8 @@ test "a stray mark can't keep a typed form or a group from being found in words"
   line = each("typed ng',: ŋ", "typed \"ng'\": ŋ", "typed ng'\u{200b}: ŋ", "units: ng'\u{fe0f}")
   expect words_of("units: a n g ŋ '\n{line}\nwords: ng'a") fails Mistakes { .. }
 }
+
+test "a typed form may use a keypad's digits and signs" {
+  expect mistakes_in("typed n*: ny\ntyped n+: ny\ntyped 09: nn\ntyped q/x: nn")
+    == ["5: 'q/x' can't be a typed form: use letters, digits, * or +, and a line for each form"]
+}

@@ -46,14 +46,21 @@ pub type Alphabet {
 
 pub fn Alphabet.new() -> Alphabet { Alphabet {} }
 
-pub fn Alphabet.add(edit self, written: Str) {
+pub table AlphabetError | advice: Str {
+  bad_unit              | "can't be a unit: use letters, with spaces between units"
+  bad_typed_form        | "can't be a typed form: use letters, digits, * or +, and a line for each form"
+}
+
+pub fn Alphabet.add(edit self, written: Str) fails AlphabetError {
   unit = normalize(written)
+  if not can_be_unit(unit) { fail :bad_unit }
   @longest = max(@longest, unit.size)
   @units.add(unit)
 }
 
-pub fn Alphabet.add_typed_form(edit self, written: Str, unit: Unit) {
+pub fn Alphabet.add_typed_form(edit self, written: Str, unit: Unit) fails AlphabetError {
   typed = normalize(written)
+  if not can_be_typed_form(typed) { fail :bad_typed_form }
   @longest = max(@longest, typed.size)
   @typed_forms[typed] = unit
 }
