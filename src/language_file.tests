@@ -154,3 +154,7 @@ test "a typed form may use a keypad's digits and signs" {
   expect mistakes_in("typed n*: ny\ntyped n+: ny\ntyped 09: nn\ntyped q/x: nn")
     == ["5: 'q/x' can't be a typed form: use letters, digits, * or +, and a line for each form"]
 }
+
+test "a group that's listed with a saltillo is found in a word with an apostrophe" {
+  expect words_of("units: a ng ' ng\u{a78c}\nwords: ng'a") == ["ng'|a"]
+}
