@@ -78,3 +78,22 @@ test "the sample's pairs differ in the sound itself wherever they can" {
   languages: Languages = Map.of_pairs([("lug", language_file.parse(shipped_luganda.utf8_lossy()))])
   expect answer(languages, "lug 1-6 m").lines()[1] == "Pairs: mala/bala mala/sala mala/yala"
 }
+
+// Each of these passes for an apostrophe. Unicode counts all but the first three as letters, so
+// nothing else would keep them from spelling a second group that looks just like ng'.
+const apostrophes = "'‘’\u{2b9}\u{2bb}\u{2bc}\u{2bd}\u{2c8}\u{374}\u{a78b}\u{a78c}"
+
+test "ng' is one sound, whichever apostrophes the alphabet, a word and a request have" {
+  for listed in apostrophes.chars {
+    for written in apostrophes.chars {
+      file =
+        "units: a ng ' ng{listed}\nlesson 1: a ng '\nlesson 2: ng{listed}\nwords: nga ng{written}a"
+      languages: Languages = Map.of_pairs([("x", language_file.parse(file))])
+      expect answer(languages, "x 1 a") == "Words: nga"
+      for typed in apostrophes.chars {
+        expect answer(languages, "x 1-2 ng{typed}")
+          == "Words: ng{written}a\nPairs: ng{written}a/nga"
+      }
+    }
+  }
+}
