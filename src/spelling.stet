@@ -13,10 +13,20 @@ pub const max_word_bytes = 32
 
 pub type WordText = Text where it.size <= max_word_bytes
 
+// Besides the curled ones, there are letters that look just the same, such as the saltillo.
+fn looks_like_apostrophe(c: Char) -> Bool {
+  c is '‘' | '’' | '\u{2b9}' | '\u{2bb}' | '\u{2bc}' | '\u{2bd}' | '\u{2c8}' | '\u{a78c}'
+}
+
 // Gives one form to all the ways of typing a spelling. Phones and word processors change the case,
 // compose accents differently, and curl the apostrophe of ng'.
 pub fn normalize(text: Str) -> Text {
-  unicode.nfc(unicode.lower(text)).replace("’", "'").replace("‘", "'").replace("ʼ", "'")
+  var normal = ""
+  for c in unicode.nfc(unicode.lower(text)).chars {
+    normal.push_char(if looks_like_apostrophe(c) { '\'' } else { c })
+  }
+
+  normal
 }
 
 // Unicode counts some invisible characters as letters or marks.
