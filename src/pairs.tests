@@ -5,7 +5,7 @@ import ./lessons { LessonRange }
 fn pairs_for(sound: Str, words: Str) -> Text {
   known = "a e i u k l m n g t y aa ny '"
   language = language_file.parse("units: o ng {known}\nlesson 1: {known}\nwords: {words}")
-  class = Class.after(language.lessons, [LessonRange { first: 1, last: 1 }])
+  class = Class.after(language.lessons, [LessonRange { first: 1, last: 2 }])
   choose(language.families, language.words, class, sound)
     .map(pair => "{pair.word.text}/{pair.partner.text}")
     .join(" ")
@@ -44,4 +44,10 @@ test "a word is used again for a contrast before any pair that has the sound in 
 test "a pair isn't sent again with its words the other way round" {
   expect pairs_for("m", "lima luma") == "lima/luma"
   expect pairs_for("m", "lima luma lema") == "lima/luma lima/lema luma/lema"
+}
+
+test "an accent or a run of hyphens can't be the sound that a pair differs by" {
+  mark = each("\u{301}", "--")
+  lines = "ŋma ŋ{mark}a\nunits: ŋ {mark}\nlesson 2: ŋ {mark}"
+  expect pairs_for("m", lines) fails language_file.Mistakes { .. }
 }
