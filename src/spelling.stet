@@ -29,13 +29,20 @@ pub fn normalize(text: Str) -> Text {
   normal
 }
 
+fn is_accent(c: Char) -> Bool { unicode.category(c).label.starts_with("M") }
+
 // Unicode counts some invisible characters as letters or marks.
 fn is_spelling_char(c: Char) -> Bool {
-  (unicode.is_letter(c) or unicode.category(c).label.starts_with("M") or c is '\'' | '-')
-    and not unicode.is_default_ignorable(c)
+  (unicode.is_letter(c) or is_accent(c) or c is '\'' | '-') and not unicode.is_default_ignorable(c)
 }
 
 fn can_be_unit(text: Str) -> Bool { text.char_list().all(is_spelling_char) }
+
+// An accent at the start would belong to the letter before it.
+fn is_sound(text: Str) -> Bool {
+  chars = text.char_list()
+  chars.any(unicode.is_letter) and not is_accent(chars[0])
+}
 
 fn can_be_typed_form(text: Str) -> Bool {
   text.char_list().all(c => is_spelling_char(c) or c is '0'..='9' | '*' | '+')
@@ -53,6 +60,9 @@ pub type Alphabet {
   // With a stray mark, as in "ny,", a group would be in no word, and so ny would be split in two.
   claim every unit in @units { can_be_unit(unit) }
   claim every typed, _ in @typed_forms { can_be_typed_form(typed) }
+
+  // Two words that differ in a unit only make a pair if that's a whole sound.
+  claim every unit in @units { unit == "'" or unit == "-" or is_sound(unit) }
 
 pub fn Alphabet.new() -> Alphabet { Alphabet {} }
 

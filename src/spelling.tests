@@ -55,3 +55,13 @@ test "any word of known letters is split, with each ny whole" (letters: List<Let
   expect word.units.join("") == written
   expect word.units.count(unit => unit == "ny") == written.count("ny")
 }
+
+test "an accent is never a sound apart from its letter" {
+  letter = each("e", "ɛ", "ɨ", "ŋ", "ny")
+  for code in 0x300..0x34f {
+    accent = Char.of(u32(code)) else panic("each of these codes is a character")
+    marked = "{letter}{accent}"
+    expect units_of(marked, units: "{letter} {accent}") fails _
+    expect alphabet_of("{letter} {marked}").read_word(marked).units.size == 1
+  }
+}
