@@ -158,3 +158,10 @@ test "a typed form may use a keypad's digits and signs" {
 test "a group that's listed with a saltillo is found in a word with an apostrophe" {
   expect words_of("units: a ng ' ng\u{a78c}\nwords: ng'a") == ["ng'|a"]
 }
+
+test "an educator is told to list an accent with its letter" {
+  expect mistakes_in("units: ɛ \u{301}\nwords: mɛ\u{301}") == [
+    "2: '\u{301}' isn't a sound: list a letter together with its accent or marks",
+    "3: 'mɛ\u{301}' has a loose accent: list it with its letter under units, and put no bar between them",
+  ]
+}

@@ -2,7 +2,7 @@
 part proofs/pairs
 
 import ./lessons { Class }
-import ./spelling { Unit, Word }
+import ./spelling { Unit, Word, is_silent }
 
 const max_pairs = 3
 
@@ -50,9 +50,6 @@ pub spec fn have_every_pair(families: [Family], words: [Word]) -> Bool {
     }
   }
 }
-
-// A language may list these as units, so that words like n'omu can be spelled.
-fn is_silent(unit: Unit) -> Bool { unit == "'" or unit == "-" }
 
 // A gap, and the units around it.
 type Pattern = (Size, Text)

@@ -38,6 +38,9 @@ fn is_spelling_char(c: Char) -> Bool {
 
 fn can_be_unit(text: Str) -> Bool { text.char_list().all(is_spelling_char) }
 
+// A language may list these as units, so that words like n'omu can be spelled.
+pub fn is_silent(unit: Unit) -> Bool { unit == "'" or unit == "-" }
+
 // An accent at the start would belong to the letter before it.
 fn is_sound(text: Str) -> Bool {
   chars = text.char_list()
@@ -68,12 +71,14 @@ pub fn Alphabet.new() -> Alphabet { Alphabet {} }
 
 pub table AlphabetError | advice: Str {
   bad_unit              | "can't be a unit: use letters, with spaces between units"
+  not_a_sound           | "isn't a sound: list a letter together with its accent or marks"
   bad_typed_form        | "can't be a typed form: use letters, digits, * or +, and a line for each form"
 }
 
 pub fn Alphabet.add(edit self, written: Str) fails AlphabetError {
   unit = normalize(written)
   if not can_be_unit(unit) { fail :bad_unit }
+  if not (is_silent(unit) or is_sound(unit)) { fail :not_a_sound }
   @longest = max(@longest, unit.size)
   @units.add(unit)
 }
@@ -125,17 +130,19 @@ pub type SpellingError =
   | too_long
   | not_a_unit(Text)      // an unknown letter, or groups that overlap, as nn and ny do in nny
   | typed_form(Text)      // ng' may stand for ŋ, or be ng and an apostrophe
-  | bar_changes_a_letter  // e, a bar and an accent would be shown as é
+  | bar_changes_a_letter  // some scripts join two letters into one character
 
 pub fn SpellingError.advice(self) -> Text {
   match self {
     :no_letters => "has no letters"
     :too_long => "is too long for a reply: the most is {max_word_bytes} bytes"
+    :not_a_unit(piece) if piece.char_list().all(is_accent) =>
+      "has a loose accent: list it with its letter under units, and put no bar between them"
     :not_a_unit(piece) if piece.char_count() == 1 => "has '{piece}', which isn't listed under units"
     :not_a_unit(piece) => "has groups that overlap in '{piece}': list it as a unit, or add a bar"
     :typed_form(piece) =>
       "has '{piece}', which is how a sound is typed: write that sound's unit, or add a bar"
-    :bar_changes_a_letter => "has a bar that changes a letter, as one before an accent does"
+    :bar_changes_a_letter => "has a bar that changes a letter"
   }
 }
 

@@ -30,8 +30,9 @@ test "a bar parts a group, and isn't shown" {
 }
 
 test "a bar can't hide a letter that a child would see" {
-  expect units_of("me|\u{301}", units: "m e é \u{301}") fails :bar_changes_a_letter
-  expect units_of("me\u{301}|e", units: "m e é \u{301}") == "m é e"
+  expect units_of("me|\u{301}", units: "m e é") fails :not_a_unit("\u{301}")
+  expect units_of("me\u{301}|e", units: "m e é") == "m é e"
+  expect units_of("\u{1100}|\u{1161}", units: "\u{1100} \u{1161}") fails :bar_changes_a_letter
 }
 
 test "capitals, curled apostrophes and loose accents don't hide a unit" {
@@ -61,7 +62,7 @@ test "an accent is never a sound apart from its letter" {
   for code in 0x300..0x34f {
     accent = Char.of(u32(code)) else panic("each of these codes is a character")
     marked = "{letter}{accent}"
-    expect units_of(marked, units: "{letter} {accent}") fails _
+    expect units_of(marked, units: "{letter} {accent}") fails :not_a_sound
     expect alphabet_of("{letter} {marked}").read_word(marked).units.size == 1
   }
 }
