@@ -30,6 +30,15 @@ spec fn Token.shown(self) -> [u8] {
   @opening.bytes + (if @word is some(word) { word.text.bytes } else { [] }) + @closing.bytes
 }
 
+// The token is all that was written, apart from its bars.
+spec fn Token.is_all_of(self, written: [u8]) -> Bool {
+  word = @word else return written == @shown()
+  any letters: Str {
+    written == @opening.bytes + letters.bytes + @closing.bytes
+      and word.text == letters.replace("|", "")
+  }
+}
+
 pub type Sentence {
   pub readonly text: SentenceText,
   pub readonly words: List<Word>,
@@ -51,6 +60,7 @@ pub fn SentenceError.advice(self) -> Text {
 
 fn read_token(alphabet: Alphabet, written: Str) -> Token fails SentenceError {
   claim if succeeds and result.word is some(word) { alphabet.spells(word) }
+  claim if succeeds { result.is_all_of(written) }
 
   letters = unicode.trim_where(written, is_punctuation)
   if letters.is_empty() { return Token { opening: written, word: none, closing: "" } }
@@ -62,6 +72,12 @@ fn read_token(alphabet: Alphabet, written: Str) -> Token fails SentenceError {
 pub fn Sentence.read(alphabet: Alphabet, written: Str) -> Sentence fails SentenceError {
   claim if succeeds {
     every word in result.words { alphabet.spells(word) }
+  }
+
+  // Nothing that the educator wrote is cut short or left out.
+  claim if succeeds {
+    result.tokens.size == unicode.words(written).size
+      and every at, part in unicode.words(written) { result.tokens[at].is_all_of(part) }
   }
 
   tokens = unicode.words(written).map(each => read_token(alphabet, each))
