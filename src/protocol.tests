@@ -54,6 +54,13 @@ test "a sound that isn't on a keypad can be asked for by its typed form" {
   expect answer(Map.of_pairs([("lug", language)]), each("lug 1 ŋ", "lug 1 NG’")) == "Words: ŋa"
 }
 
+test "each typed form asks for its own sound" {
+  file = "units: a ŋ ɛ\ntyped ng': ŋ\ntyped 3: ɛ\ntyped n*: ŋ\nlesson 1: a ŋ ɛ\nwords: ŋa aɛ"
+  languages: Languages = Map.of_pairs([("x", language_file.parse(file))])
+  expect answer(languages, each("x 1 ng'", "x 1 n*")) == "Words: ŋa"
+  expect answer(languages, "x 1 3") == "Words: aɛ"
+}
+
 const shipped_luganda: [u8] = embed "../languages/lug.txt"
 
 test "the sample language gives README.md's example" {

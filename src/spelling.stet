@@ -76,6 +76,11 @@ pub table AlphabetError | advice: Str {
 }
 
 pub fn Alphabet.add(edit self, written: Str) fails AlphabetError {
+  claim @typed_forms == old @typed_forms
+  claim every other: Unit {
+    @units.has(other) == ((old @units).has(other) or (succeeds and other == normalize(written)))
+  }
+
   unit = normalize(written)
   if not can_be_unit(unit) { fail :bad_unit }
   if not (is_silent(unit) or is_sound(unit)) { fail :not_a_sound }
@@ -84,6 +89,12 @@ pub fn Alphabet.add(edit self, written: Str) fails AlphabetError {
 }
 
 pub fn Alphabet.add_typed_form(edit self, written: Str, unit: Unit) fails AlphabetError {
+  claim @units == old @units
+  claim if succeeds { @typed_forms.get(normalize(written)) == unit }
+  claim every other: Text {
+    other == normalize(written) or @typed_forms.get(other) == (old @typed_forms).get(other)
+  }
+
   typed = normalize(written)
   if not can_be_typed_form(typed) { fail :bad_typed_form }
   @longest = max(@longest, typed.size)
@@ -93,6 +104,12 @@ pub fn Alphabet.add_typed_form(edit self, written: Str, unit: Unit) fails Alphab
 pub fn Alphabet.has(self, unit: Str) -> Bool { @units.has(unit) }
 
 pub fn Alphabet.find_sound(self, typed: Str) -> Unit? {
+  // The claims about a reply take its sound from here, so they'd share any mistake.
+  claim match result {
+    some(sound) => (sound == typed and @units.has(sound)) or @typed_forms.get(typed) == sound
+    none => not @units.has(typed) and not @typed_forms.has(typed)
+  }
+
   if @has(typed) { return typed }
   @typed_forms.get(typed)
 }
