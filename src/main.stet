@@ -23,10 +23,17 @@ data Options is cli.Cli {
 // Whatever arrives, nothing large is sent back.
 claim before Udp.reply(_, _, bytes) { bytes.size <= 256 }
 claim never uses Udp.reply except [respond]
+claim never uses Udp except [Udp.listen, Udp.receive, Udp.reply]
 
 data Datagram { sender: net.Peer, bytes: List<u8> }
 
 fn receive(socket: net.Socket) -> tasks.Next<Datagram> {
+  claim if result is :ok(datagram) {
+    any Udp.receive(_, _, _) returned received {
+      received is :ok(_, sender) and sender == datagram.sender
+    }
+  }
+
   var bytes = List<u8>()
   match Udp.receive(socket, edit bytes, protocol.max_request_bytes) {
     :ok(_, sender) => :ok(Datagram { sender, bytes })
@@ -54,6 +61,12 @@ fn respond(socket: net.Socket, languages: Languages, limit: rate.Rate, datagram:
       and bytes == text.bytes
   }
 
+  // The rate limit is never skipped, and nothing else keeps a reply back.
+  claim before Udp.reply(_, _, _) { rate.spend(limit, _, 1) returned true }
+  claim if protocol.reply_to(languages, datagram.bytes) is not none {
+    Udp.reply called or rate.spend(limit, _, 1) returned false
+  }
+
   sender = datagram.sender.endpoint() else panic("a UDP sender has an address")
   if not rate.spend(limit, subscriber(sender.address), 1) { return }
   reply = protocol.reply_to(languages, datagram.bytes) else return
@@ -68,7 +81,11 @@ fn serve(socket: net.Socket, languages: Languages, limit: rate.Rate) -> Ending {
   tasks.workers<Datagram>(
     limits: tasks.request_limits,
     () => receive(socket),
-    datagram => respond(socket, languages, limit, datagram),
+    datagram => {
+      claim Udp.reply.calls.size <= 1
+
+      respond(socket, languages, limit, datagram)
+    },
   )
   if tasks.is_canceled() { :told_to_stop } else { :socket_failed }
 }
