@@ -125,6 +125,26 @@ test "the server stops cleanly when it's told to" {
   })
 }
 
+test "a second server on the same port says so, and the first carries on" {
+  with_server(() => {
+    second = run_command(arguments.join(" "))
+    expect second.exit_code == 1 and second.stdout == ""
+    expect second.stderr.ends_with("the address is already in use\n")
+    expect ask("lug 1 m") == "Words: maama"
+  })
+}
+
+test "a socket that fails is told apart from a stop" {
+  scenarios.run(main, autostart: false, files: [("languages/lug.txt", samples.luganda)], () => {
+    Udp.receive.answer_next(each(:closed, :malformed))
+    expect run_command(arguments.join(" ")) == CommandResult {
+      exit_code: 1,
+      stdout: "listening on 127.0.0.1:8090\n",
+      stderr: "words: the socket failed\n",
+    }
+  })
+}
+
 fn expect_no_start(files: [(Str, [u8])], stderr: Str) {
   scenarios.run(main, autostart: false, files: files, () => {
     expect run_command(arguments.join(" ")) == CommandResult { exit_code: 2, stderr }
