@@ -11,6 +11,23 @@ test "a request may have the capitals and spaces that a phone adds" {
   expect parse_request(each("Lug 1-3, 5 NY", " lug\u{a0}1-3,5   ny ")) == plain
 }
 
+test "a request covers just the lessons that it names" (
+  first: LessonRange,
+  rest: List<LessonRange>,
+  is_spaced: Bool,
+) {
+  covered = [first] + rest
+  gap = if is_spaced { " " } else { "" }
+  named = covered.map(range => if range.first == range.last {
+    "{range.first}"
+  } else {
+    "{range.first}{gap}-{gap}{range.last}"
+  })
+
+  expect parse_request("lug {named.join(",{gap}")} ny")
+    == Request { language: "lug", covered, sound: "ny" }
+}
+
 test "a request needs a language, lessons and a sound" {
   expect answer(
     Map(),
