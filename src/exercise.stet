@@ -86,6 +86,7 @@ pub proof fn letters_never_stand_for_a_group(
 fn choose_words(words: [Word], class: Class, sound: Unit) -> List<Word> {
   claim every word in result { words.has(word) and class.can_practise(sound, word) }
   claim result.size == min(max_words, words.count(word => class.can_practise(sound, word)))
+  claim result == words.filter(word => class.can_practise(sound, word)).first_items(6)
 
   var chosen = List<Word>()
   for word in words {
@@ -132,6 +133,12 @@ pub fn choose(language: Language, covered: [LessonRange], sound: Unit) -> Exerci
     }
   }
 
+  // They're the first six such words of the language's list, or all of them.
+  claim if succeeds {
+    result.words
+      == language.words.filter(word => is_practice(word, language, covered, sound)).first_items(6)
+  }
+
   // If there's such a word, the exercise has one.
   claim if succeeds and result.words.is_empty() {
     every word in language.words { not is_practice(word, language, covered, sound) }
@@ -172,6 +179,10 @@ pub fn choose(language: Language, covered: [LessonRange], sound: Unit) -> Exerci
 
   class = Class.after(language.lessons, covered)
   if not class.units.has(sound) { fail UntaughtSound {} }
+
+  // The class can practise just the words that the lessons allow.
+  prove language.words.filter(word => class.can_practise(sound, word))
+    == language.words.filter(word => is_practice(word, language, covered, sound))
   Exercise {
     words: choose_words(language.words, class, sound),
     pairs: pairs.choose(language.families, language.words, class, sound),
