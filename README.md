@@ -45,18 +45,22 @@ Each language is a UTF-8 file of up to 1 MiB in the folder, and `lug.txt` is the
 
 **List every group under `units`,** since that's the only way that the server knows `ny` is one
 sound. Where letters look like a group and aren't one, part them with a bar, as in `n|nyo`. Teachers
-never see it. A typed form is only for requests, so in a word write `ŋ`, or `ng|'` if it isn't that
-sound. Files are read when the server starts. If one has mistakes, the server lists their lines and
-exits with 2.
+never see it. List an accent with its letter, as in `ɛ́`, and with its group: `áa` isn't `aa`.
+
+A typed form has letters, apostrophes, hyphens, digits, `*` or `+`. It's only for requests, so in a
+word write `ŋ`, or `ng|'` if it isn't that sound. A `#` begins a comment anywhere in a line, even in
+a sentence. Files are read when the server starts. If one has mistakes, the server lists their lines
+and exits with 2.
 
 ## What's proved and what's tested
 The proofs start from a request and a language as they were read, and end at the bytes that are
 handed to the socket. They cover calls that return, and don't rule out a panic.
 
 Proved, for any language and any lessons:
-- **The reply.** It goes to whoever asked, at most once, and is never over 256 bytes. It's the
-  exercise for the request's language, lessons and sound, or the refusal that applies. If the
-  lessons exist and teach the sound, and a word or a sentence qualifies, it isn't a refusal.
+- **The reply.** It goes once to whoever asked, unless the rate limit refuses, and is never over 256
+  bytes. It's the exercise for the request's language, lessons and sound, or the refusal that
+  applies. If the lessons exist and teach the sound, and a word or a sentence qualifies, it isn't a
+  refusal. No other datagram is sent.
 - **Readable words.** Each word that's sent, alone or in a pair, is in the language's list and uses
   only units from the covered lessons. Each word of the sentence uses only those units too, or is a
   sight word from those lessons.
@@ -64,31 +68,35 @@ Proved, for any language and any lessons:
   group or a typed form. So a class only has to sound out an unbarred `ny` if it was taught `ny`, or
   a longer unit that holds it, such as `nny`.
 - **Practice.** Each practice word has the sound, as do the first word of a pair and some word of the
-  sentence. If a word qualifies, one is sent, and so is a sentence.
+  sentence. Six words are chosen, or all that qualify if there are fewer. If a word qualifies, one is
+  sent, and so is a sentence.
 - **Pairs.** Their words differ by exactly one unit, which isn't an apostrophe or a hyphen. Three
   different pairs are chosen, or all of them if there are fewer. One that has the sound in both words
   and differs elsewhere is only chosen after all those that differ in the sound itself.
 - **Whole words.** A word's text is what it was read from, without the bars. A sentence's text has
-  each of its words whole and in order, and a reply has the whole text of all that's in it. Fitting
-  only leaves out whole words and pairs, and none if they all fit. It keeps the first word, the first
-  pair and the sentence.
+  each word that it was read from, whole and in order, and a reply has the whole text of all that's
+  in it. Fitting only leaves out whole words and pairs, and none if they all fit. It keeps the first
+  word, the first pair and the sentence.
 
 The same request gives the same exercise while the files are unchanged: the compiler checks that a
 reply is worked out from nothing but the request and the loaded languages.
 
-Checked on every word as a file is loaded, in a way that no code can skip:
-- Its units spell the text that a child sees, apart from capitals and how an accent or an apostrophe
-  was typed.
-- In a sentence, there are only spaces and punctuation around it.
+Checked as a file is loaded, in a way that no code can skip:
+- No unit or typed form has an invisible character or a stray mark, such as a comma.
+- Every unit but `'` and `-` has a letter, and doesn't begin with a loose accent.
+- A word's units spell the text that a child sees, apart from capitals and how an accent or an
+  apostrophe was typed.
+- In a sentence, there are only spaces and punctuation around each word.
 
 Only tested:
 - Reading a request, and which datagrams get no reply.
 - Reading a file's lines into its units, lessons, words and sentences, and that a good one is accepted.
-- Which capitals, accents and apostrophes count as the same, and which marks are punctuation. The
-  proofs and the checks above take those from `spelling.normalize` and `sentence.is_punctuation`.
-- Which words, sentence and pairs of a kind are preferred, how many words are sent, and how much is
-  left out of a reply that's too long.
-- That a reply is sent at all, and the rate limit.
+- Which capitals, accents and apostrophes count as the same, and which marks are letters or
+  punctuation. The proofs and the checks above take those from the top of src/spelling.stet, and from
+  `sentence.is_punctuation`.
+- Which words, sentence and pairs of a kind are preferred, and how much is left out of a reply that's
+  too long.
+- That each datagram is taken from the socket whole, and how the rate limit counts.
 
 src/spelling_model.tests and src/model.tests compare splits and whole replies with separate models,
 on generated languages that have overlapping groups, bars, capitals, accents, apostrophes, typed
