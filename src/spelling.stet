@@ -131,7 +131,18 @@ spec fn parts_a_group(alphabet: Alphabet, letters: Str, cut: Int) -> Bool {
 fn Alphabet.may_cut(self, letters: Str, cut: Size) -> Bool {
   claim result == (letters.is_boundary(cut) and not parts_a_group(self, letters, cut))
 
+  // No group reaches further than the longest.
+  prove every start in 0..cut {
+    every end in cut + 1..=letters.size {
+      if @has_between(letters, start, end) { end - start <= @longest }
+    }
+  }
+
   for start in max(cut - @longest, 0)..cut {
+    invariant every earlier in 0..start {
+      every end in cut + 1..=letters.size { not @has_between(letters, earlier, end) }
+    }
+
     for end in cut + 1..min(start + @longest, letters.size) + 1 {
       invariant every earlier in cut + 1..end { not @has_between(letters, start, earlier) }
 
