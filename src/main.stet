@@ -23,7 +23,7 @@ data Options is cli.Cli {
 // Whatever arrives, nothing large is sent back.
 claim before Udp.reply(_, _, bytes) { bytes.size <= 256 }
 claim never uses Udp.reply except [respond]
-claim never uses Udp except [Udp.listen, Udp.receive, Udp.reply]
+claim never uses network except [Udp.listen, Udp.receive, Udp.reply]
 
 data Datagram { sender: net.Peer, bytes: List<u8> }
 
