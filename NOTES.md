@@ -1,21 +1,10 @@
 # Notes
 
 ## Open questions
-- Does `5` in a request mean lessons 1 to 5? Here it means lesson 5 alone, and a teacher writes
-  `1-5`, so that a lesson is never taken as covered unless it was named.
-- How is a word split when two groups overlap, as `nn` and `ny` do in `nnyo`? Either guess could
-  hide an untaught sound, so the educator has to say, and the file is refused until they do.
-- Is `ng'` in a word the sound `ŋ`, if that's how `ŋ` is typed? It may also be `ng` and an
-  apostrophe, so the file is refused until the educator writes `ŋ` or `ng|'`.
-- May a class practise a sound that its lessons haven't taught? Here the request is refused.
-- Can two spellings be one sound, as Luganda's `l` and `r` are? Here each unit is its own sound.
 - Does a tone mark leave a group whole? Here `á` is a letter of its own, so unless `áa` is listed, a
   class that knows `á` and `a` is sent `máama` before it has met `aa`. The file could be refused
-  instead. A look-alike from another script, such as a Cyrillic `у` in `ny`, is another letter too.
-- Must a class know `ny` to read `nny`? Here it's enough that `nny` was taught.
+  instead.
 - Should `lug 1-8 ny.`, or `1–8` with a phone's long dash, be understood? Here they're refused.
-- Should teachers have to prove who they are? Here they needn't, so someone who forges a teacher's
-  address can send them replies, and use up their requests for the minute.
 
 ## Rules that must always hold
 1. My class is never sent a word that it can't read: each uses only units from the lessons that I
@@ -41,11 +30,19 @@
 - An apostrophe or a hyphen in a word is a unit or part of one, and has to be taught. That goes for
   a sentence's single quotes and lone hyphens too.
 - A capital is never a sound of its own, and ‘ ’ ʹ ʻ ʼ ʽ ˈ and ꞌ are all the apostrophe.
+- A look-alike from another script, such as a Cyrillic `у` in `ny`, is another letter.
+- Each unit is its own sound, even if two are said alike, as Luganda's `l` and `r` are. A class that
+  was taught `nny` may read it without `ny`.
+- Groups that overlap in a word, as `nn` and `ny` do in `nnyo`, refuse the file until the educator
+  lists `nny` or adds a bar. So does a typed form in a word, until she writes `ŋ` or `ng|'`.
 - One spelling has to be split the same way throughout a file. A bar can't part a letter from its
   accent.
 - A file's lines may end with any of Unicode's line breaks. An empty file is a language with no sounds.
+- A bare `5` in a request is lesson 5 alone: a lesson is never taken as covered unless it was named.
+- A request for a sound that its lessons haven't taught is refused.
 - A request that names a lesson past the last one is refused. A number that the file skips teaches
   nothing.
 - There's no reply to a datagram that's empty, too long or over the rate limit, that isn't UTF-8, that
   has a control character such as a tab or a line feed inside it, or that begins as a reply does.
 - A datagram counts toward the rate limit even if it isn't a request, unless it's too long.
+- Teachers don't prove who they are.

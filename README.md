@@ -28,6 +28,10 @@ pairs that differ by one sound, and a sentence if one qualifies. If there's no e
 with `Sorry:` and says why. If no reply comes, ask again. One address may make 120 requests a
 minute, so raise `--per-minute` if many teachers share one, as behind an SMS gateway.
 
+Teachers don't prove who they are. Someone who forges a teacher's address can have replies sent to
+her that she didn't ask for, which costs her data, and can use up her requests for the minute, so
+that her own get no reply for as long as they keep it up.
+
 ## For educators
 Each language is a UTF-8 file of up to 1 MiB in the folder, and `lug.txt` is the language `lug`.
 
@@ -46,6 +50,10 @@ Each language is a UTF-8 file of up to 1 MiB in the folder, and `lug.txt` is the
 **List every group under `units`,** since that's the only way that the server knows `ny` is one
 sound. Where letters look like a group and aren't one, part them with a bar, as in `n|nyo`. Teachers
 never see it. List an accent with its letter, as in `ɛ́`, and with its group: `áa` isn't `aa`.
+
+**Type the whole file in one script.** A look-alike from another script is another letter, so `ny`
+with a Cyrillic `у` isn't the group `ny`. If you list it that way, the server can't warn you, and a
+class that knows only `n` and `y` is sent your words with `ny`.
 
 A typed form has letters, apostrophes, hyphens, digits, `*` or `+`. It's only for requests, so in a
 word write `ŋ`, or `ng|'` if it isn't that sound. A `#` begins a comment anywhere in a line, even in
