@@ -1,8 +1,8 @@
 fn words_of(text: Str) -> List<Text> { parse(text).words.map(word => word.units.join("|")) }
 
 // Reads `lines` as what follows a first line of units.
-fn mistakes_in(lines: Str) -> List<Text> {
-  _ = parse("units: a o m n y nn ny\n{lines}") catch e {
+fn mistakes_in(lines: Str, units: Str = "a o m n y nn ny") -> List<Text> {
+  _ = parse("units: {units}\n{lines}") catch e {
     return e.all.map(mistake => "{mistake.line_number}: {mistake.advice}")
   }
 
@@ -164,4 +164,45 @@ test "an educator is told to list an accent with its letter" {
     "2: '\u{301}' isn't a sound: list a letter together with its accent or marks",
     "3: 'mɛ\u{301}' has a loose accent: list it with its letter under units, and put no bar between them",
   ]
+}
+
+fn hidden_group(word: Str, letters: Str, group: Str) -> Text {
+  "'{word}' has '{group}' if accents are ignored: list '{letters}' as a unit, as you wrote it, "
+    + "or part the letters with a bar"
+}
+
+test "a tone mark can't hide a long vowel, in any kind of word" {
+  (word, letters) = each(("máama", "áa"), ("ma\u{301}ama", "áa"), ("maáma", "aá"))
+  heading = each("words", "sight 1", "sentence")
+  lines = "lesson 1: a á m l\nlesson 2: aa\n{heading}: mála {word}"
+  expect mistakes_in(lines, units: "a á aa m l") == ["4: {hidden_group(word, letters, "aa")}"]
+}
+
+test "a tone mark can't hide a group of consonants or a typed form" {
+  expect mistakes_in("lesson 1: a n ń y\nwords: ana\nsentence: Ńya ana.", units: "a n ń y ny")
+    == ["4: {hidden_group("Ńya", "ńy", "ny")}"]
+  expect mistakes_in("typed ng': ŋ\nlesson 1: a n ń g '\nwords: ańg'a", units: "a n ń g ' ŋ")
+    == ["4: {hidden_group("ańg'a", "ńg'", "ng'")}"]
+}
+
+test "a group that's only listed with an accent is a group without it too" {
+  expect mistakes_in("lesson 1: a á m\nwords: maáma\nwords: maama", units: "a á áa m")
+    == ["3: {hidden_group("maáma", "aá", "áa")}", "4: {hidden_group("maama", "aa", "áa")}"]
+}
+
+test "ɛ́ is ɛ with an accent, but ɛ isn't e" {
+  units = "ɛ ɛ\u{301} ɛɛ e ee m"
+  lesson = "lesson 1: ɛ ɛ\u{301} e m"
+  expect mistakes_in("{lesson}\nwords: mɛ\u{301}ɛ\nwords: mɛɛ\u{301}", units) == [
+    "3: {hidden_group("mɛ\u{301}ɛ", "ɛ\u{301}ɛ", "ɛɛ")}",
+    "4: {hidden_group("mɛɛ\u{301}", "ɛɛ\u{301}", "ɛɛ")}",
+  ]
+  expect words_of("units: {units}\n{lesson}\nwords: meɛ") == ["m|e|ɛ"]
+}
+
+test "an educator is told all the letters that she has to list" {
+  units = "a á o n ń y aa nn ny nny"
+  expect mistakes_in("words: ńnyo\nwords: náaa", units)
+    == ["2: {hidden_group("ńnyo", "ńny", "nny")}", "3: {hidden_group("náaa", "áaa", "aa")}"]
+  expect words_of("units: {units} ńny áaa\nwords: ńnyo náaa") == ["ńny|o", "n|áaa"]
 }

@@ -159,6 +159,16 @@ test "the server doesn't start on a file with a mistake" {
   )
 }
 
+test "the server doesn't start on a file where a tone mark hides a group" {
+  file = "units: a á aa m l\nlesson 1: a á m l\nlesson 2: aa\nwords: mála máama"
+  expect_no_start(
+    [("languages/ton.txt", file)],
+    "ton.txt:4: 'máama' has 'aa' if accents are ignored: list 'áa' as a unit, as you wrote it, "
+      + "or part the letters with a bar\n"
+      + "words: mend the mistakes in ton.txt, and start again\n",
+  )
+}
+
 test "the server doesn't start unless teachers can name each language" {
   expect_no_start(
     [("languages/.lug.txt", "")],

@@ -121,3 +121,23 @@ test "ng' is one sound, whichever apostrophes the alphabet, a word and a request
     }
   }
 }
+
+fn ask_tonal(file: Str, line: Str) -> Text {
+  answer(Map.of_pairs([("ton", language_file.parse(file))]), line)
+}
+
+test "a marked group is its own sound, unless a bar parts it" {
+  course = "units: a á aa m l\nlesson 1: a á m l\nlesson 2: aa"
+  taught = "{course} áa\nunits: áa\nwords: mála máama"
+  expect ask_tonal(taught, "ton 1 m") == "Words: mála"
+  expect ask_tonal(taught, "ton 1-2 m") == "Words: mála máama"
+
+  untaught = "{course}\nunits: áa\nwords: mála máama"
+  expect ask_tonal(untaught, each("ton 1 m", "ton 1-2 m")) == "Words: mála"
+  expect ask_tonal("{course}\nwords: mála má|ama", "ton 1 m") == "Words: mála máama"
+}
+
+test "letters that only resemble a group's are read one by one" {
+  file = "units: ɛ ɛ\u{301} ɛɛ e ee m\nlesson 1: ɛ ɛ\u{301} e m\nwords: meɛ"
+  expect ask_tonal(file, "ton 1 m") == "Words: meɛ"
+}
