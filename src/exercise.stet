@@ -3,7 +3,7 @@ import ./language { Language }
 import ./lessons { Class, LessonRange, is_taught, is_taught_by_sight }
 import ./pairs { Pair, differ_by_one_sound }
 import ./sentence { Sentence }
-import ./spelling { Run, Unit, Word }
+import ./spelling { Run, Unit, Word, bare }
 
 const max_words = 6
 
@@ -81,6 +81,26 @@ pub proof fn letters_never_stand_for_a_group(
   }
 
   spelling.keeps_group_whole(language.alphabet, word, run, group)
+}
+
+// Nor is knowing á and a enough for aa, whichever of the word and the group has the accents.
+pub proof fn marked_letters_never_stand_for_a_group(
+  language: Language,
+  covered: [LessonRange],
+  word: Word,
+  run: Run,
+  group: Text,
+) {
+  require language.words.has(word) or any each in language.sentences { each.words.has(word) }
+  require language.alphabet.lists(group) and not bare(group).is_empty()
+  require word.runs.has(run) and run.units.map(unit => bare(unit)).join("").contains(bare(group))
+  claim if uses_taught_units(word, language, covered) {
+    any unit in word.units {
+      bare(unit).contains(bare(group)) and is_taught(unit, language.lessons, covered)
+    }
+  }
+
+  spelling.accents_hide_no_group(language.alphabet, word, run, group)
 }
 
 fn choose_words(words: [Word], class: Class, sound: Unit) -> List<Word> {

@@ -31,6 +31,16 @@ pub fn normalize(text: Str) -> Text {
 
 fn is_accent(c: Char) -> Bool { unicode.category(c).label.starts_with("M") }
 
+// The letters without their accents, however those were typed.
+pub fn bare(text: Str) -> Text {
+  var letters = ""
+  for c in unicode.nfd(text).chars {
+    if not is_accent(c) { letters.push_char(c) }
+  }
+
+  unicode.nfc(letters)
+}
+
 // Unicode counts some invisible characters as letters or marks.
 fn is_spelling_char(c: Char) -> Bool {
   (unicode.is_letter(c) or is_accent(c) or c is '\'' | '-') and not unicode.is_default_ignorable(c)
@@ -153,6 +163,30 @@ fn Alphabet.may_cut(self, letters: Str, cut: Size) -> Bool {
   letters.is_boundary(cut)
 }
 
+pub spec fn Alphabet.lists(self, group: Text) -> Bool {
+  @units.has(group) or @typed_forms.has(group)
+}
+
+spec fn is_bare_group(alphabet: Alphabet, letters: Str, start: Int, end: Int) -> Bool {
+  letters.slice(start, end) is some(run)
+    and any group: Text { alphabet.lists(group) and bare(group) == run }
+}
+
+// Whether a cut in these bare letters would part any unit or typed form, once that's bare too.
+spec fn parts_a_bare_group(alphabet: Alphabet, letters: Str, cut: Int) -> Bool {
+  any start in 0..cut {
+    any end in cut + 1..=letters.size { is_bare_group(alphabet, letters, start, end) }
+  }
+}
+
+// With the accents left off both, no group reaches from one unit into the next.
+spec fn hides_no_group(alphabet: Alphabet, units: [Unit]) -> Bool {
+  pieces = units.map(unit => bare(unit))
+  every count in 1..=pieces.size {
+    not parts_a_bare_group(alphabet, pieces.join(""), pieces[..count].sum(piece => piece.size))
+  }
+}
+
 pub type SpellingError =
   | no_letters
   | too_long
@@ -220,9 +254,12 @@ pub type Word {
 
 pub fn Word.count(self, sound: Unit) -> Size { @units.count(unit => unit == sound) }
 
-// Only a bar parts any of this alphabet's groups in the word.
+// Only a bar parts any of this alphabet's groups in the word, whatever accents either has.
 pub spec fn Alphabet.spells(self, word: Word) -> Bool {
-  every run in word.runs { is_split(self, run.letters, run.units) }
+  opaque
+  every run in word.runs {
+    is_split(self, run.letters, run.units) and hides_no_group(self, run.units)
+  }
 }
 
 // An educator writes a bar where letters that look like a group aren't one, as in n|nyo.
@@ -281,4 +318,22 @@ pub proof fn keeps_group_whole(alphabet: Alphabet, word: Word, run: Run, group: 
   // A cut among these letters would part the group, so the split has none there.
   prove every cut in start + 1..start + group.size { parts_a_group(alphabet, run.letters, cut) }
   uncut_letters_share_a_piece(run.units, group, start)
+}
+
+// The same holds with the accents left off both the group and the word's units.
+pub proof fn accents_hide_no_group(alphabet: Alphabet, word: Word, run: Run, group: Text) {
+  require alphabet.spells(word) and word.runs.has(run)
+  require alphabet.lists(group) and not bare(group).is_empty()
+  require run.units.map(unit => bare(unit)).join("").contains(bare(group))
+  claim any unit in word.units { bare(unit).contains(bare(group)) }
+
+  pieces = run.units.map(unit => bare(unit))
+  start = pieces.join("").find_bytes(bare(group)) else 0
+  utf8_match(pieces.join(""), bare(group), start)
+  prove is_bare_group(alphabet, pieces.join(""), start, start + bare(group).size)
+  prove every cut in start + 1..start + bare(group).size {
+    parts_a_bare_group(alphabet, pieces.join(""), cut)
+  }
+
+  uncut_letters_share_a_piece(pieces, bare(group), start)
 }

@@ -66,3 +66,21 @@ test "an accent is never a sound apart from its letter" {
     expect alphabet_of("{letter} {marked}").read_word(marked).units.size == 1
   }
 }
+
+test "no combining mark hides a group, on either of its letters" {
+  ranges = unicode.category_ranges("M") else panic("M is the category of marks")
+  for range in ranges.chunks(2) {
+    for code in range[0]..=range[1] {
+      mark = Char.of(u32(code)) else panic("each of these codes is a character")
+      if unicode.is_default_ignorable(mark) { continue }  // These can't be in a unit at all.
+      units = "a a{mark} aa"
+      expect units_of("a{mark}a", units) fails _
+      expect units_of("aa{mark}", units) fails _
+      expect alphabet_of(units).read_word("a{mark}|a|a{mark}").units.size == 3
+    }
+  }
+}
+
+test "an accent on the letter before a group is no part of that group" {
+  expect units_of("ɛ\u{301}nyá", units: "á ɛ\u{301} n y ny") == "ɛ\u{301} ny á"
+}

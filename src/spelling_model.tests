@@ -2,15 +2,18 @@
 // Unicode tables, and it shares no code with the server.
 import ./language_file
 
-pub table Letter | plain: Str | capital: Str | other: Str {
-  a              | "a"        | "A"          | "a"
-  n              | "n"        | "N"          | "n"
-  y              | "y"        | "Y"          | "y"
-  g              | "g"        | "G"          | "g"
-  apostrophe     | "'"        | "’"          | "ʼ"
-  hyphen         | "-"        | "-"          | "-"
-  eng            | "ŋ"        | "Ŋ"          | "ŋ"
-  e_acute        | "é"        | "É"          | "E\u{301}"
+pub table Letter | plain: Str | capital: Str | other: Str | bare: Str {
+  a              | "a"        | "A"          | "a"        | "a"
+  n              | "n"        | "N"          | "n"        | "n"
+  y              | "y"        | "Y"          | "y"        | "y"
+  g              | "g"        | "G"          | "g"        | "g"
+  apostrophe     | "'"        | "’"          | "ʼ"        | "'"
+  hyphen         | "-"        | "-"          | "-"        | "-"
+  eng            | "ŋ"        | "Ŋ"          | "ŋ"        | "ŋ"
+  e_acute        | "é"        | "É"          | "E\u{301}" | "e"
+  a_acute        | "á"        | "Á"          | "a\u{301}" | "a"
+  n_acute        | "ń"        | "Ń"          | "N\u{301}" | "n"
+  eng_acute      | "ŋ\u{301}" | "Ŋ\u{301}"   | "ŋ\u{341}" | "ŋ"
 }
 
 pub type Style = plain | capital | other
@@ -34,8 +37,16 @@ pub fn written(glyphs: [Glyph]) -> Text {
 
 fn plain(glyphs: [Glyph]) -> Text { glyphs.map(glyph => glyph.letter.plain).join("") }
 
+fn bare(letters: Str) -> Text {
+  var text: Text = letters
+  for letter in Letter.all { text = text.replace(letter.plain, letter.bare) }
+  text
+}
+
 // Some of these overlap, and some hold others.
-pub const possible_groups: List<Text> = ["ny", "nn", "nny", "ng", "ng'", "aa", "éé"]
+pub const possible_groups: List<Text> = [
+  "ny", "nn", "nny", "ng", "ng'", "aa", "éé", "áa", "ńy", "ŋŋ",
+]
 
 // A language has every letter, and these groups.
 pub data Script { groups: List<Text> }
@@ -61,6 +72,20 @@ fn Script.reach(self, glyphs: [Glyph], start: Int) -> Int {
   reach
 }
 
+// Whether a run with no bar reaches across the cut, and spells a group or the typed form once the
+// accents are left off both.
+fn Script.has_run_across(self, glyphs: [Glyph], cut: Int) -> Bool {
+  groups = (@groups + [@typed_form()]).map(group => bare(group))
+  for start in max(cut - 2, 0)..cut {
+    for end in cut + 1..=min(start + 3, glyphs.size) {
+      if glyphs[start + 1..end].any(glyph => glyph.follows_bar) { continue }
+      if groups.has(bare(plain(glyphs[start..end]))) { return true }
+    }
+  }
+
+  false
+}
+
 // Returns none for a word that has to be refused.
 pub fn Script.sounds(self, glyphs: [Glyph]) -> List<Text>? {
   if shown(glyphs).size > 32 { return none }
@@ -71,6 +96,7 @@ pub fn Script.sounds(self, glyphs: [Glyph]) -> List<Text>? {
       if @reach(glyphs, inside) > end { return none }
     }
 
+    if @has_run_across(glyphs, end) { return none }
     sounds.push(plain(glyphs[start..end]))
     start = end
   }
@@ -90,7 +116,7 @@ fn expect_same_split(script: Script, glyphs: [Glyph]) {
 }
 
 test "a word is split or refused as in the model, however it's typed" (
-  has_group: [Bool; 7],
+  has_group: [Bool; 10],
   start: List<Glyph>,
   last: Glyph,
 ) {
@@ -102,9 +128,9 @@ test "a word is split or refused as in the model, however it's typed" (
   expect_same_split(Script { groups }, start + [last])
 }
 
-test "the model agrees on every four letters that make groups, with a bar in any one place" {
-  groups = each("ny nn ng", "ny nn nny ng ng'", "ny").words().map(group => "{group}")
-  letters: [Letter; 4] = [:n, :y, :g, :apostrophe]
+// Tries every word of four of these letters, with a bar in any one place.
+fn expect_same_splits(letters: [Letter; 4], groups: Str) {
+  script = Script { groups: groups.words().map(group => "{group}") }
   for code in 0..256 {
     for bar in 0..=4 {
       glyphs = List.filled_by(4, at => Glyph {
@@ -112,7 +138,23 @@ test "the model agrees on every four letters that make groups, with a bar in any
         follows_bar: at == bar,
       })
 
-      expect_same_split(Script { groups }, glyphs)
+      expect_same_split(script, glyphs)
     }
   }
+}
+
+test "the model agrees on every four letters that make groups, with a bar in any one place" {
+  expect_same_splits([:n, :y, :g, :apostrophe], each("ny nn ng", "ny nn nny ng ng'", "ny"))
+}
+
+test "the model agrees on every four letters with and without accents" {
+  expect_same_splits(
+    [:a, :a_acute, :eng, :eng_acute],
+    each("aa ŋŋ", "áa ŋŋ\u{301}", "aa áa áaa ŋŋ ŋ\u{301}ŋ"),
+  )
+}
+
+test "the model agrees wherever an accent falls in overlapping groups or a typed form" {
+  expect_same_splits([:n, :n_acute, :y, :a], "ny nn nny ńy")
+  expect_same_splits([:n, :n_acute, :g, :apostrophe], "ńg")
 }
