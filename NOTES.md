@@ -1,16 +1,14 @@
 # Notes
 
 ## Open questions
-- Does a tone mark leave a group whole? Here `á` is a letter of its own, so unless `áa` is listed, a
-  class that knows `á` and `a` is sent `máama` before it has met `aa`. The file could be refused
-  instead.
 - Should `lug 1-8 ny.`, or `1–8` with a phone's long dash, be understood? Here they're refused.
 
 ## Rules that must always hold
 1. My class is never sent a word that it can't read: each uses only units from the lessons that I
    named, or is a sight word from those lessons.
 2. Knowing `n` and `y` never counts as knowing `ny`, in a language where `ny` is one sound. Nor
-   does knowing the letters of a typed form count as knowing its sound.
+   does knowing the letters of a typed form count as knowing its sound. That holds whatever accents
+   the letters carry, unless the educator parted them with a bar.
 3. The two words of a pair differ by exactly one sound.
 4. If there's a sentence that my class can read and that practises the sound, I get one.
 5. A reply is small, and no word is cut to make it fit.
@@ -35,6 +33,9 @@
   was taught `nny` may read it without `ny`.
 - Groups that overlap in a word, as `nn` and `ny` do in `nnyo`, refuse the file until the educator
   lists `nny` or adds a bar. So does a typed form in a word, until she writes `ŋ` or `ng|'`.
+- A run of a word with no bar that spells a listed group or a typed form, once the accents are left
+  off both, has to lie within one unit, or the file is refused. So listing only `áa` refuses `maama`.
+- An accent is any combining mark, and goes with the letter before it. `ɛ` and `ŋ` have none.
 - One spelling has to be split the same way throughout a file. A bar can't part a letter from its
   accent.
 - A file's lines may end with any of Unicode's line breaks. An empty file is a language with no sounds.

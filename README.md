@@ -50,6 +50,8 @@ Each language is a UTF-8 file of up to 1 MiB in the folder, and `lug.txt` is the
 **List every group under `units`,** since that's the only way that the server knows `ny` is one
 sound. Where letters look like a group and aren't one, part them with a bar, as in `n|nyo`. Teachers
 never see it. List an accent with its letter, as in `ɛ́`, and with its group: `áa` isn't `aa`.
+If a word's letters differ from a group or a typed form only by accents, as in `máama` or `ńya`, the
+file is refused until you list them as a unit, as you wrote them, or add a bar, as in `má|ama`.
 
 **Type the whole file in one script.** A look-alike from another script is another letter, so `ny`
 with a Cyrillic `у` isn't the group `ny`. If you list it that way, the server can't warn you, and a
@@ -74,7 +76,8 @@ Proved, for any language and any lessons:
   sight word from those lessons.
 - **Groups.** Every word of a language is split into that language's units, and only a bar parts a
   group or a typed form. So a class only has to sound out an unbarred `ny` if it was taught `ny`, or
-  a longer unit that holds it, such as `nny`.
+  a longer unit that holds it, such as `nny`. The same goes with the accents left off both the group
+  and the word's units, so `á` and `a` are never enough for an unbarred `áa` where `aa` is listed.
 - **Practice.** Each practice word has the sound, as do the first word of a pair and some word of the
   sentence. Six words are chosen, or all that qualify if there are fewer. If a word qualifies, one is
   sent, and so is a sentence.
@@ -99,9 +102,9 @@ Checked as a file is loaded, in a way that no code can skip:
 Only tested:
 - Reading a request, and which datagrams get no reply.
 - Reading a file's lines into its units, lessons, words and sentences, and that a good one is accepted.
-- Which capitals, accents and apostrophes count as the same, and which marks are letters or
-  punctuation. The proofs and the checks above take those from the top of src/spelling.stet, and from
-  `sentence.is_punctuation`.
+- Which capitals, accents and apostrophes count as the same, how accents are left off, and which marks
+  are letters or punctuation. The proofs and the checks above take those from the top of
+  src/spelling.stet, and from `sentence.is_punctuation`.
 - Which words, sentence and pairs of a kind are preferred, and how much is left out of a reply that's
   too long.
 - That each datagram is taken from the socket whole, and how the rate limit counts.

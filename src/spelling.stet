@@ -38,7 +38,7 @@ pub fn bare(text: Str) -> Text {
     if not is_accent(c) { letters.push_char(c) }
   }
 
-  unicode.nfc(letters)
+  unicode.nfc(letters)  // NFD also takes apart some letters that have no accent, as in Hangul.
 }
 
 // Unicode counts some invisible characters as letters or marks.
@@ -61,14 +61,29 @@ fn can_be_typed_form(text: Str) -> Bool {
   text.char_list().all(c => is_spelling_char(c) or c is '0'..='9' | '*' | '+')
 }
 
+// Finds a unit or a typed form by its bare letters. Of aa and áa, it keeps the first that's added.
+type BareIndex { groups: Map<Text, Text> = Map(), longest: Size = 0 }
+  claim every letters, group in @groups { letters == bare(group) and letters.size <= @longest }
+
+fn BareIndex.add(edit self, group: Text) {
+  letters = bare(group)
+  @longest = max(@longest, letters.size)
+  if not @groups.has(letters) { @groups[letters] = group }
+}
+
 // All of a language's units, including any that no lesson teaches.
 pub type Alphabet {
   units: Set<Unit> = Set(),
   typed_forms: Map<Text, Unit> = Map(),  // what to type for a unit that isn't on a keypad
+  index: BareIndex = BareIndex {},       // of both
   longest: Size = 0,
 }
   claim every unit in @units { unit.size <= @longest }
   claim every typed, _ in @typed_forms { typed.size <= @longest }
+
+  claim every unit in @units { @index.groups.has(bare(unit)) }
+  claim every typed, _ in @typed_forms { @index.groups.has(bare(typed)) }
+  claim every _, group in @index.groups { @units.has(group) or @typed_forms.has(group) }
 
   // With a stray mark, as in "ny,", a group would be in no word, and so ny would be split in two.
   claim every unit in @units { can_be_unit(unit) }
@@ -95,6 +110,7 @@ pub fn Alphabet.add(edit self, written: Str) fails AlphabetError {
   if not can_be_unit(unit) { fail :bad_unit }
   if not (is_silent(unit) or is_sound(unit)) { fail :not_a_sound }
   @longest = max(@longest, unit.size)
+  @index.add(unit)
   @units.add(unit)
 }
 
@@ -108,6 +124,7 @@ pub fn Alphabet.add_typed_form(edit self, written: Str, unit: Unit) fails Alphab
   typed = normalize(written)
   if not can_be_typed_form(typed) { fail :bad_typed_form }
   @longest = max(@longest, typed.size)
+  @index.add(typed)
   @typed_forms[typed] = unit
 }
 
@@ -187,12 +204,68 @@ spec fn hides_no_group(alphabet: Alphabet, units: [Unit]) -> Bool {
   }
 }
 
+// Finds a group that this cut in bare letters would part, and where it ends. Of ng and ng', it
+// takes the longer, as the educator would have to list that anyway.
+fn Alphabet.group_across(self, letters: Str, cut: Size) -> (Text, Int)? {
+  claim (result is none) == not parts_a_bare_group(self, letters, cut)
+
+  prove every start in 0..cut {
+    every end in cut + 1..=letters.size {
+      if is_bare_group(self, letters, start, end) { end - start <= @index.longest }
+    }
+  }
+
+  for start in max(cut - @index.longest, 0)..cut {
+    invariant every earlier in 0..start {
+      every end in cut + 1..=letters.size { not is_bare_group(self, letters, earlier, end) }
+    }
+
+    for end in reverse cut + 1..min(start + @index.longest, letters.size) + 1 {
+      invariant every later in max(end, cut + 1)..=letters.size {
+        not is_bare_group(self, letters, start, later)
+      }
+
+      if letters.slice(start, end) is some(run) and @index.groups.get(run) is some(group) {
+        return (group, end)
+      }
+    }
+  }
+
+  none
+}
+
+// `letters` is all the units of a word that the group reaches, as á and a are for aa in máama.
+pub data HiddenGroup { group: Text, letters: Text }
+
+fn Alphabet.find_hidden_group(self, units: [Unit]) -> HiddenGroup? {
+  claim (result is none) == hides_no_group(self, units)
+
+  pieces = units.map(unit => bare(unit))
+  letters = pieces.join("")
+  var cut = 0
+  for first, piece in pieces {
+    invariant cut == pieces[..first].sum(each => each.size)
+    invariant every count in 1..=first {
+      not parts_a_bare_group(self, letters, pieces[..count].sum(each => each.size))
+    }
+
+    cut += piece.size
+    (group, end) = @group_across(letters, cut) else continue
+    var last = first
+    while pieces[..last + 1].sum(each => each.size) < end { last += 1 }
+    return HiddenGroup { group, letters: units[first..last + 1].join("") }
+  }
+
+  none
+}
+
 pub type SpellingError =
   | no_letters
   | too_long
-  | not_a_unit(Text)      // an unknown letter, or groups that overlap, as nn and ny do in nny
-  | typed_form(Text)      // ng' may stand for ŋ, or be ng and an apostrophe
-  | bar_changes_a_letter  // some scripts join two letters into one character
+  | not_a_unit(Text)           // an unknown letter, or groups that overlap, as nn and ny do in nny
+  | typed_form(Text)           // ng' may stand for ŋ, or be ng and an apostrophe
+  | hidden_group(HiddenGroup)  // only the educator knows whether á and a are one sound
+  | bar_changes_a_letter       // some scripts join two letters into one character
 
 pub fn SpellingError.advice(self) -> Text {
   match self {
@@ -204,6 +277,9 @@ pub fn SpellingError.advice(self) -> Text {
     :not_a_unit(piece) => "has groups that overlap in '{piece}': list it as a unit, or add a bar"
     :typed_form(piece) =>
       "has '{piece}', which is how a sound is typed: write that sound's unit, or add a bar"
+    :hidden_group(hidden) =>
+      "has '{hidden.group}' if accents are ignored: list '{hidden.letters}' as a unit, "
+        + "as you wrote it, or part the letters with a bar"
     :bar_changes_a_letter => "has a bar that changes a letter"
   }
 }
@@ -217,6 +293,18 @@ spec fn is_split(alphabet: Alphabet, letters: Str, pieces: [Unit]) -> Bool {
     }
 }
 
+fn Alphabet.why_not_a_unit(self, piece: Str) -> SpellingError {
+  if @typed_forms.has(piece) { return :typed_form(piece) }
+
+  // The accent of ɛɛ́ is a character of its own, so ɛɛ and ɛ́ overlap there and make one piece.
+  letters = bare(piece)
+  if letters.char_count() > 1 and @index.groups.get(letters) is some(group) {
+    return :hidden_group(HiddenGroup { group, letters: piece })
+  }
+
+  :not_a_unit(piece)
+}
+
 // Cuts wherever that parts no group. Taking the longest unit at each step wouldn't do: it would
 // read nny as nn and y, and so give it to a class that has never met ny.
 fn Alphabet.split(self, letters: Str) -> Spelling fails SpellingError {
@@ -228,10 +316,7 @@ fn Alphabet.split(self, letters: Str) -> Spelling fails SpellingError {
 
     if not @may_cut(letters, cut) { continue }
     piece = letters[start..cut]
-    if not @has(piece) {
-      fail if @typed_forms.has(piece) { :typed_form(piece) } else { :not_a_unit(piece) }
-    }
-
+    if not @has(piece) { fail @why_not_a_unit(piece) }
     units.push(piece)
     start = cut
   }
@@ -282,6 +367,7 @@ pub fn Alphabet.read_word(self, written: Str) -> Word fails SpellingError {
 
     letters = normalize(part)
     pieces = @split(letters)
+    if @find_hidden_group(pieces) is some(hidden) { fail :hidden_group(hidden) }
     spec runs = runs + [Run { letters, units: pieces }]
     units.append(pieces)
   }

@@ -84,3 +84,7 @@ test "no combining mark hides a group, on either of its letters" {
 test "an accent on the letter before a group is no part of that group" {
   expect units_of("ɛ\u{301}nyá", units: "á ɛ\u{301} n y ny") == "ɛ\u{301} ny á"
 }
+
+test "a group isn't found in parts of characters" {
+  expect units_of("가나", units: "가 나 가\u{1102}") == "가 나"
+}
