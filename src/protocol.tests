@@ -141,3 +141,24 @@ test "letters that only resemble a group's are read one by one" {
   file = "units: ɛ ɛ\u{301} ɛɛ e ee m\nlesson 1: ɛ ɛ\u{301} e m\nwords: meɛ"
   expect ask_tonal(file, "ton 1 m") == "Words: meɛ"
 }
+
+fn ask_sample(datagram: Str) -> Text? {
+  reply_to(Map.of_pairs([("lug", language_file.parse(shipped_luganda.utf8_lossy()))]), datagram)
+}
+
+test "a phone's punctuation doesn't spoil a request" {
+  request = each("Lug 1-8 ny.", "lug 1-8 ny ?!", "lug 1–8 ny", "lug 1—3, 4 – 8 ny...")
+  expect ask_sample(request) == """
+    Words: nywa nyuma menya manya nyumya
+    Pairs: manya/mala nyuma/luma nyuma/tuma
+    Sentence: Omwana anywa amata.
+    """
+}
+
+test "a request with punctuation is refused for the true reason" {
+  expect ask_sample("lug 1–7 ny.")
+    == "Sorry: those lessons don't teach that sound. Name all lessons covered, as in 1-8"
+  expect ask_sample("lug 1-8 n.y") == "Sorry: that language has no such sound"
+  expect ask_sample(each("lug 1-8 .", "."))
+    == "Sorry: send language, lessons and sound, as in lug 1-8 ny"
+}
