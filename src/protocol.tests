@@ -11,21 +11,64 @@ test "a request may have the capitals and spaces that a phone adds" {
   expect parse_request(each("Lug 1-3, 5 NY", " lug\u{a0}1-3,5   ny ")) == plain
 }
 
+table Dash | text: Str {
+  hyphen   | "-"
+  en       | "–"
+  em       | "—"
+}
+
+table EndMark    | text: Str {
+  full_stop      | "."
+  question       | "?"
+  exclamation    | "!"
+  space          | " "
+  no_break_space | "\u{a0}"
+}
+
+fn ending(marks: [EndMark]) -> Text { marks.map(mark => mark.text).join("") }
+
 test "a request covers just the lessons that it names" (
   first: LessonRange,
   rest: List<LessonRange>,
   is_spaced: Bool,
+  dashes: [Dash; 2],
+  marks: List<EndMark>,
 ) {
   covered = [first] + rest
   gap = if is_spaced { " " } else { "" }
   named = covered.map(range => if range.first == range.last {
     "{range.first}"
   } else {
-    "{range.first}{gap}-{gap}{range.last}"
+    "{range.first}{gap}{dashes[range.first % 2].text}{gap}{range.last}"
   })
 
-  expect parse_request("lug {named.join(",{gap}")} ny")
+  expect parse_request("lug {named.join(",{gap}")} ny{ending(marks)}")
     == Request { language: "lug", covered, sound: "ny" }
+}
+
+test "only a request's last marks are ignored, and only its lessons' dashes are hyphens" {
+  var ignored = "", dashes = ""
+  for code in 0..0x2300 {
+    c = Char.of(u32(code)) else panic("each of these codes is a character")
+    if c.is_space() { continue }
+    if parse_request("lug 1 ny{c}")?.sound == "ny" { ignored.push_char(c) }
+    if parse_request("lug 1{c}8 ny") == parse_request("lug 1-8 ny") { dashes.push_char(c) }
+  }
+
+  expect ignored == "!.?" and dashes == "-–—"
+
+  mark = each(".", "?", "!", "–", "—")
+  request = parse_request("{mark}a{mark} 1 {mark}n{mark}y")
+  expect request?.language == "{mark}a{mark}" and request?.sound == "{mark}n{mark}y"
+  expect parse_request("lug 1-8{mark} ny") is none
+}
+
+test "marks at the end don't change which datagrams get a reply" (marks: List<EndMark>) {
+  end = ending(marks)
+  for line in [".", "?", "!", "Sorry:."] { expect reply_to(Map(), line + end) is not none }
+  for line in ["Sorry: .", "Words: !", "lug 1 m\t.", "lug 1 m.\n?"] {
+    expect reply_to(Map(), line + end) is none
+  }
 }
 
 test "a request needs a language, lessons and a sound" {
