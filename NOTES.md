@@ -1,7 +1,7 @@
 # Notes
 
 ## Open questions
-- Should `lug 1-8 ny.`, or `1–8` with a phone's long dash, be understood? Here they're refused.
+None.
 
 ## Rules that must always hold
 1. My class is never sent a word that it can't read: each uses only units from the lessons that I
@@ -40,6 +40,7 @@
   accent.
 - A file's lines may end with any of Unicode's line breaks. An empty file is a language with no sounds.
 - A bare `5` in a request is lesson 5 alone: a lesson is never taken as covered unless it was named.
+- An en dash or an em dash is a hyphen only in a request's lessons, and not in its language or sound.
 - A request for a sound that its lessons haven't taught is refused.
 - A request that names a lesson past the last one is refused. A number that the file skips teaches
   nothing.

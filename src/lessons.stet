@@ -9,10 +9,11 @@ pub data Lesson { number: LessonNumber, units: List<Unit>, sight_words: List<Spe
 
 pub data LessonRange { first: LessonNumber, last: LessonNumber } where first <= last
 
-// Reads a list such as "1-3,5".
+// Reads a list such as "1-3,5". A phone may turn the hyphen into an en dash or an em dash.
 pub fn parse_ranges(text: Str) -> List<LessonRange>? {
   var ranges = List<LessonRange>()
-  for part in text.split(',') {
+  hyphenated = text.replace("–", "-").replace("—", "-")
+  for part in hyphenated.split(',') {
     (start, end) = part.cut('-')
     first = try parse_number(start.trim())
     last = try parse_number((end else start).trim())

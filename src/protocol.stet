@@ -13,9 +13,14 @@ pub type Languages = Map<Text, Language>
 
 data Request { language: Text, covered: List<LessonRange>, sound: Text }
 
-// Reads a line such as "lug 1-3, 5 ny". Phones often capitalize a message, so case is ignored.
+fn without_closing_marks(line: Str) -> Str {
+  unicode.split_suffix_where(line, c => c is '.' | '?' | '!' or c.is_space()).0
+}
+
+// Reads a line such as "lug 1-3, 5 ny". Phones often capitalize a message and end it with a full
+// stop, so those are ignored.
 fn parse_request(line: Str) -> Request? {
-  fields = unicode.words(line)
+  fields = unicode.words(without_closing_marks(line))
   [language, _, .., sound] = fields[..] else return none
   covered = try lessons.parse_ranges(fields[1..fields.size - 1].join(" "))
   Request { language: spelling.normalize(language), covered, sound: spelling.normalize(sound) }
