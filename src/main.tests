@@ -183,3 +183,22 @@ test "the server doesn't start unless teachers can name each language" {
     "words: the language of lug.txt has another file too\n",
   )
 }
+
+// Word's lock file holds its user's name, and isn't UTF-8.
+const lock_file: List<u8> = [4, 0xff, 0xfe, 0]
+
+test "Word's lock file doesn't stop the server" {
+  scenarios.run(
+    main,
+    settings: arguments,
+    files: [("languages/lug.txt", samples.shipped_luganda), ("languages/~$lug.txt", lock_file)],
+    () => { expect ask("lug 1-8 ny") == samples.readme_exercise },
+  )
+}
+
+test "Word's lock file isn't a language" {
+  expect_no_start(
+    [("languages/~$lug.txt", lock_file)],
+    "words: the folder has no language file, such as lug.txt\n",
+  )
+}

@@ -1,5 +1,5 @@
 import ./language_file
-import ./samples
+import ./samples { readme_exercise, shipped_luganda }
 
 fn ask(line: Str) -> Text {
   answer(Map.of_pairs([("lug", language_file.parse(samples.luganda))]), line)
@@ -121,15 +121,9 @@ test "each typed form asks for its own sound" {
   expect answer(languages, "x 1 3") == "Words: aɛ"
 }
 
-const shipped_luganda: [u8] = embed "../languages/lug.txt"
-
 test "the sample language gives README.md's example" {
   language = language_file.parse(shipped_luganda.utf8() else panic("the sample isn't UTF-8"))
-  expect answer(Map.of_pairs([("lug", language)]), "lug 1-8 ny") == """
-    Words: nywa nyuma menya manya nyumya
-    Pairs: manya/mala nyuma/luma nyuma/tuma
-    Sentence: Omwana anywa amata.
-    """
+  expect answer(Map.of_pairs([("lug", language)]), "lug 1-8 ny") == readme_exercise
 }
 
 test "the sample can't give a class ŋ by spelling it ng'" {
@@ -191,11 +185,7 @@ fn ask_sample(datagram: Str) -> Text? {
 
 test "a phone's punctuation doesn't spoil a request" {
   request = each("Lug 1-8 ny.", "lug 1-8 ny ?!", "lug 1–8 ny", "lug 1—3, 4 – 8 ny...")
-  expect ask_sample(request) == """
-    Words: nywa nyuma menya manya nyumya
-    Pairs: manya/mala nyuma/luma nyuma/tuma
-    Sentence: Omwana anywa amata.
-    """
+  expect ask_sample(request) == readme_exercise
 }
 
 test "a request with punctuation is refused for the true reason" {

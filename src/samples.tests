@@ -14,3 +14,12 @@ pub const luganda = """
   sentence: Maama ne taata.
   sentence: Taata atema ennyama.
   """
+
+pub const shipped_luganda: [u8] = embed "../languages/lug.txt"
+
+// What README.md shows for lug 1-8 ny.
+pub const readme_exercise = """
+  Words: nywa nyuma menya manya nyumya
+  Pairs: manya/mala nyuma/luma nyuma/tuma
+  Sentence: Omwana anywa amata.
+  """
