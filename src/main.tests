@@ -202,3 +202,27 @@ test "Word's lock file isn't a language" {
     "words: the folder has no language file, such as lug.txt\n",
   )
 }
+
+test "a file that an editor leaves behind changes nothing, whatever it holds" (contents: List<u8>) {
+  var files: List<(Str, [u8])> = [("languages/lug.txt", samples.luganda)]
+  names = ["", "lug", "ach", "lug 2", "LUG"]
+  paths = [".", "~$"].flat_map(prefix => names.map(name => "languages/{prefix}{name}.txt"))
+  for path in paths { files.push((path, contents)) }
+
+  scenarios.run(main, settings: arguments, files: files, () => {
+    expect ask("lug 1 m") == "Words: maama"
+    for name in ["ach", ".ach", "~$ach"] {
+      expect ask("{name} 1 m") == "Sorry: no such language here"
+    }
+  })
+}
+
+test "a name that's only like a lock file's is still a language" {
+  name = each("~lug", "$lug", "lug~$")
+  scenarios.run(
+    main,
+    settings: arguments,
+    files: [("languages/{name}.txt", samples.luganda)],
+    () => { expect ask("{name} 1 m") == "Words: maama" },
+  )
+}
