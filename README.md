@@ -35,7 +35,8 @@ her that she didn't ask for, which costs her data, and can use up her requests f
 that her own get no reply for as long as they keep it up.
 
 ## For educators
-Each language is a UTF-8 file of up to 1 MiB in the folder, and `lug.txt` is the language `lug`.
+Each language is a UTF-8 file of up to 1 MiB in the folder, and `lug.txt` is the language `lug`. A
+file is skipped if its name begins with a dot, or with `~$` as Word's lock file does.
 
     # Every letter and group of the language, even those that no lesson teaches.
     units: a e i o u aa l m n y ŋ nn ny

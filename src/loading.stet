@@ -34,10 +34,13 @@ fn load_file(folder: Path, file: Str) -> Language {
   }
 }
 
+// Word keeps a ~$lug.txt in the folder for as long as lug.txt is open.
+fn is_hidden(file: Str) -> Bool { file.starts_with(".") or file.starts_with("~$") }
+
 pub fn load(folder: Path) -> Languages {
   var languages: Languages = Map()
   for file in io.list_names(folder) {
-    if file.starts_with(".") { continue }
+    if is_hidden(file) { continue }
     lower_case = spelling.normalize(file)
     name = lower_case.strip_suffix(".txt") else continue
     if unicode.words(name) != [name] { fail LoadError.bad_name(file) }
