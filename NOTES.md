@@ -41,6 +41,7 @@ None.
 - A file's lines may end with any of Unicode's line breaks. An empty file is a language with no sounds.
 - A bare `5` in a request is lesson 5 alone: a lesson is never taken as covered unless it was named.
 - An en dash or an em dash is a hyphen only in a request's lessons, and not in its language or sound.
+- No mark but `.`, `?` and `!` is ignored at the end of a request, not even the single character `…`.
 - A request for a sound that its lessons haven't taught is refused.
 - A request that names a lesson past the last one is refused. A number that the file skips teaches
   nothing.
