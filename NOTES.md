@@ -10,9 +10,12 @@ None.
    does knowing the letters of a typed form count as knowing its sound. That holds whatever accents
    the letters carry, unless the educator parted them with a bar.
 3. The two words of a pair differ by exactly one sound.
-4. If there's a sentence that my class can read and that practises the sound, I get one.
-5. A reply is small, and no word is cut to make it fit.
-6. The same request gives the same exercise.
+4. If there's a sentence that my class can read and that practises the sound, I get one on the first
+   page. With `new`, that goes for the sentences that the last lesson adds.
+5. A reply is at most 256 bytes, with its `More`, and no word is cut to make it fit.
+6. The same request gives the same page, whatever was asked before.
+7. If I ask for each page until there's no `More`, I get every word, pair and sentence that qualifies
+   exactly once, as far as 99 pages reach. Nothing is lost to make a page fit, and no page is empty.
 
 ## Other rules
 - Practice words and pairs come from `words:` lines, and can always be sounded out. Sight words only
@@ -21,10 +24,22 @@ None.
 - Words with the fewest units come first, and then the file's order decides. A repeat is dropped.
 - Pairs that differ in the sound itself come before pairs that have it in both words. Adding or
   dropping a sound doesn't make a pair, and nor does swapping one for an apostrophe or a hyphen.
-- Three pairs are chosen if there are three. Within each of those two kinds, every family of words,
-  such as all those like `_ala`, gives one pair before any gives a second.
-- The sentence is the one with the most words that practise the sound, or the earliest in a tie.
-- A reply that's too long loses its last word or pair, from the longer list, and a pair in a tie.
+- Within each of those two kinds, every family of words, such as all those like `_ala`, gives one pair
+  before any gives a second. Then each family in turn gives all that it has left. Two words make only
+  one pair, whichever is written first.
+- Sentences with the most words that practise the sound come first, and then the file's order decides.
+  One that would be sent as the very same text as an earlier one is dropped.
+- A page that's too long loses its last word or pair, from the longer list, and a pair in a tie. What
+  it loses begins the next page.
+- A page is the last if all that's left fits on it without `More`. Page 99 keeps no room for `More`.
+- A page's number may have any number of digits, and zeros in front.
+- `new` leaves out the highest lesson that was named, however often and wherever it was named. If the
+  file skips that number, it adds nothing.
+- A pair is new if either word is. The old pairs are left out before the rest are ordered, so every
+  family gives one new pair of a kind before any gives a second.
+- Every other refusal comes before `the last lesson adds nothing`, and that before `the last page is`.
+- If a request can be read in two ways, its sound is the later field. So the sound is `new` in both
+  `lug 1-8 new` and `lug 1-8 new page 2`.
 - An apostrophe or a hyphen in a word is a unit or part of one, and has to be taught. That goes for
   a sentence's single quotes and lone hyphens too.
 - A capital is never a sound of its own, and ‘ ’ ʹ ʻ ʼ ʽ ˈ and ꞌ are all the apostrophe.
@@ -41,7 +56,7 @@ None.
 - A file's lines may end with any of Unicode's line breaks. An empty file is a language with no sounds.
 - A bare `5` in a request is lesson 5 alone: a lesson is never taken as covered unless it was named.
 - An en dash or an em dash is a hyphen only in a request's lessons, and not in its language or sound.
-- No mark but `.`, `?` and `!` is ignored at the end of a request, not even the single character `…`.
+- No mark but `.`, `?`, `!` and the single character `…` is ignored at the end of a request.
 - A request for a sound that its lessons haven't taught is refused.
 - A request that names a lesson past the last one is refused. A number that the file skips teaches
   nothing.
