@@ -22,8 +22,8 @@ languages/lug.txt is only a sample. No Luganda educator has checked it.
 ## For teachers
 A request is one line of UTF-8, in a datagram of up to 512 bytes: the language, the lessons covered
 and the sound to practise. Write the lessons as `1-8` or `1-3,5`. A bare `5` is lesson 5 alone. A
-phone's long dash, as in `1–8` or `1—8`, will do too, and any `.`, `?`, `!` or spaces at the end of the
-request are ignored.
+phone's long dash, as in `1–8` or `1—8`, will do too, and any `.`, `?`, `!`, `…` or spaces at the end
+of the request are ignored.
 
 The reply is one datagram of up to 256 bytes. It has up to six words with the sound, up to three
 pairs that differ by one sound, and a sentence if one qualifies. If there's no exercise, it begins

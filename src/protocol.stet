@@ -14,7 +14,7 @@ pub type Languages = Map<Text, Language>
 data Request { language: Text, covered: List<LessonRange>, sound: Text }
 
 fn without_closing_marks(line: Str) -> Str {
-  unicode.split_suffix_where(line, c => c is '.' | '?' | '!' or c.is_space()).0
+  unicode.split_suffix_where(line, c => c is '.' | '?' | '!' | '…' or c.is_space()).0
 }
 
 // Reads a line such as "lug 1-3, 5 ny". Phones often capitalize a message and end it with a full

@@ -21,6 +21,7 @@ table EndMark    | text: Str {
   full_stop      | "."
   question       | "?"
   exclamation    | "!"
+  ellipsis       | "…"
   space          | " "
   no_break_space | "\u{a0}"
 }
@@ -55,7 +56,7 @@ test "only a request's last marks are ignored, and only its lessons' dashes are 
     if parse_request("lug 1{c}8 ny") == parse_request("lug 1-8 ny") { dashes.push_char(c) }
   }
 
-  expect ignored == "!.?" and dashes == "-–—"
+  expect ignored == "!.?…" and dashes == "-–—"
 
   mark = each(".", "?", "!", "–", "—")
   request = parse_request("{mark}a{mark} 1 {mark}n{mark}y")
@@ -65,7 +66,7 @@ test "only a request's last marks are ignored, and only its lessons' dashes are 
 
 test "marks at the end don't change which datagrams get a reply" (marks: List<EndMark>) {
   end = ending(marks)
-  for line in [".", "?", "!", "Sorry:."] { expect reply_to(Map(), line + end) is not none }
+  for line in [".", "?", "!", "…", "Sorry:."] { expect reply_to(Map(), line + end) is not none }
   for line in ["Sorry: .", "Words: !", "lug 1 m\t.", "lug 1 m.\n?"] {
     expect reply_to(Map(), line + end) is none
   }
@@ -184,7 +185,8 @@ fn ask_sample(datagram: Str) -> Text? {
 }
 
 test "a phone's punctuation doesn't spoil a request" {
-  request = each("Lug 1-8 ny.", "lug 1-8 ny ?!", "lug 1–8 ny", "lug 1—3, 4 – 8 ny...")
+  request =
+    each("Lug 1-8 ny.", "lug 1-8 ny ?!", "lug 1–8 ny", "lug 1—3, 4 – 8 ny...", "lug 1-8 ny…")
   expect ask_sample(request) == readme_exercise
 }
 
