@@ -10,6 +10,10 @@ pub spec fn spells_all(alphabet: Alphabet, words: [Word], sentences: [Sentence])
   }
 }
 
+pub spec fn has_no_repeats(words: [Word], sentences: [Sentence]) -> Bool {
+  words.all_distinct(word => word.units) and sentences.all_distinct(sentence => sentence.text)
+}
+
 pub type Language {
   pub readonly alphabet: Alphabet,
   pub readonly lessons: List<Lesson>,
@@ -19,6 +23,7 @@ pub type Language {
 }
   // Each word was split by the whole alphabet, and not by as much of it as had been read by then.
   claim spells_all(@alphabet, @words, @sentences)
+  claim has_no_repeats(@words, @sentences)
   claim pairs.have_every_pair(@families, @words)
 
 pub fn Language.new(
@@ -28,6 +33,7 @@ pub fn Language.new(
   take sentences: List<Sentence>,
 ) -> Language {
   proved require spells_all(alphabet, words, sentences)
+  proved require has_no_repeats(words, sentences)
 
   words.sort_by_int(word => word.units.size)
   families = pairs.find_families(words)

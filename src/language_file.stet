@@ -1,6 +1,6 @@
 // Reads the file that educators write for a language. README.md describes it.
 import unicode
-import ./language { Language, spells_all }
+import ./language { Language, has_no_repeats, spells_all }
 import ./lessons { Lesson, LessonNumber }
 import ./sentence { Sentence }
 import ./spelling { Alphabet, Spelling, Unit, Word }
@@ -67,8 +67,12 @@ type Reader {
   sentences: List<Sentence> = [],
   splits: Map<Text, Spelling> = Map(),  // how each spelling so far was split
   listed: Set<Spelling> = Set(),        // the practice words so far
+  texts: Set<Text> = Set(),             // of the sentences so far
 }
   claim spells_all(@alphabet, @words, @sentences)
+  claim has_no_repeats(@words, @sentences)
+  claim every word in @words { @listed.has(word.units) }
+  claim every sentence in @sentences { @texts.has(sentence.text) }
 
 // A bar that's left out of one copy of a word would change which class is sent that copy.
 fn Reader.note_split(edit self, word: Word) {
@@ -119,7 +123,7 @@ fn Reader.add_sight_words(edit self, number: LessonNumber, body: Str) {
 fn Reader.add_sentence(edit self, body: Str) {
   sentence = Sentence.read(@alphabet, body) catch e { fail BadLine { advice: e.advice() } }
   for word in sentence.words { @note_split(word) }
-  @sentences.push(sentence)
+  if @texts.add(sentence.text) { @sentences.push(sentence) }
 }
 
 fn Reader.add_line(edit self, line: Line) {

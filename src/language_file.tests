@@ -22,6 +22,12 @@ test "words are kept once, shortest first, and otherwise in the educator's order
   expect words_of("units: a m n\nwords: mama na\nwords: ma Na") == ["n|a", "m|a", "m|a|m|a"]
 }
 
+test "a sentence is dropped if it would be sent as the very same text as an earlier one" {
+  written = ["Ma ma.", "Ma.", "Ma   m|a.", "ma ma.", "Ma ma!", "Ma ma."]
+  language = parse("units: a m\nsentence: {written.join("\nsentence: ")}")
+  expect language.sentences.map(sentence => sentence.text) == ["Ma ma.", "Ma.", "ma ma.", "Ma ma!"]
+}
+
 test "every line with a mistake is reported" {
   expect mistakes_in("words: max\nwords: nnyo\nlesson 1: ng\nlesson 0: a\nmama\nword: ma") == [
     "2: 'max' has 'x', which isn't listed under units",
