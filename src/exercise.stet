@@ -6,6 +6,7 @@ import ./sentence { Sentence }
 import ./spelling { Run, Unit, Word, bare }
 
 const max_words = 6
+const max_pairs = 3
 
 pub data Exercise { words: List<Word>, pairs: List<Pair>, sentence: Sentence? }
 
@@ -205,7 +206,7 @@ pub fn choose(language: Language, covered: [LessonRange], sound: Unit) -> Exerci
     == language.words.filter(word => is_practice(word, language, covered, sound))
   Exercise {
     words: choose_words(language.words, class, sound),
-    pairs: pairs.choose(language.families, language.words, class, sound),
+    pairs: pairs.choose(language.families, language.words, class, sound, max_pairs),
     sentence: choose_sentence(language.sentences, class, sound),
   }
 }

@@ -4,8 +4,6 @@ part proofs/pairs
 import ./lessons { Class }
 import ./spelling { Unit, Word, is_silent }
 
-const max_pairs = 3
-
 // `word` has the sound that's being practised.
 pub data Pair { word: Word, partner: Word }
 
@@ -133,105 +131,80 @@ pub spec fn are_distinct(chosen: [Pair]) -> Bool {
   every at, pair in chosen { not has_pair(chosen[..at], pair.word, pair.partner) }
 }
 
-type Wanted = contrasting | any_pair
+// Either the sound itself tells a pair's words apart, or both have it and they differ elsewhere.
+type Kind = contrasting | sharing
+
+// How many of a family's pairs it's asked for.
+type Share = first | all
 
 type Search { words: [Word], class: read Class, sound: Unit }
 
-// Finds a pair in the family that hasn't been chosen yet.
-fn Search.next_pair(self, chosen: [Pair], family: Family, wanted: Wanted) -> Pair? {
-  claim if result is some(pair) {
-    pair.suits(@words, @class, @sound) and not has_pair(chosen, pair.word, pair.partner)
-  }
-
-  claim if result is some(pair) and wanted is :contrasting { pair.contrasts(@sound) }
-  claim if result is none { @has_used_up(chosen, family, wanted) }
-
-  for at in family.members {
-    word = @words[at]
-    if wanted is :contrasting and word.units[family.gap] != @sound { continue }
-    if not @class.can_practise(@sound, word) { continue }
-    for other in family.members {
-      partner = @words[other]
-      if @class.can_sound_out(partner)
-          and are_a_pair(word, partner, family.gap)
-          and not chosen.any(pair => pair.is_of(word, partner)) {
-        return Pair { word, partner }
-      }
-    }
-  }
-
-  none
+fn Search.can_lead(self, word: Word, gap: Size, kind: Kind) -> Bool {
+  (word.units.get(gap) == @sound) == (kind is :contrasting) and @class.can_practise(@sound, word)
 }
 
-// Adds up to `most` of the family's pairs, while there's room.
+fn Search.can_follow(self, partner: Word, gap: Size) -> Bool {
+  partner.units.get(gap) != @sound and @class.can_sound_out(partner)
+}
+
+fn Search.may_have_pairs(self, family: Family) -> Bool {
+  family.members.any(at => @class.can_practise(@sound, @words[at]))
+}
+
+// Adds those of the family's pairs that haven't been chosen yet, until there are `most` in all.
 fn Search.add_pairs(
   self,
   edit chosen: List<Pair>,
   family: Family,
-  wanted: Wanted,
-  most: Size = max_pairs,
+  kind: Kind,
+  share: Share,
+  most: Size,
 ) {
-  claim (old chosen).is_prefix_of(chosen) and chosen.size <= max(old chosen.size, max_pairs)
-  claim every at in old chosen.size..chosen.size {
-    chosen[at].suits(@words, @class, @sound)
-      and (wanted is :any_pair or chosen[at].contrasts(@sound))
-  }
-
-  claim if are_distinct(old chosen) { are_distinct(chosen) }
-  claim if chosen.size < min(most, max_pairs) { @has_used_up(chosen, family, wanted) }
-
-  limit = min(chosen.size + most, max_pairs)
-  while chosen.size < limit {
-    pair = @next_pair(chosen, family, wanted) else return
-    chosen.push(pair)
+  leaders = family.members.filter(at => @can_lead(@words[at], family.gap, kind))
+  if leaders.is_empty() { return }
+  partners = family.members.filter(at => @can_follow(@words[at], family.gap))
+  for at in leaders {
+    word = @words[at]
+    for other in partners {
+      if chosen.size >= most { return }
+      partner = @words[other]
+      if not are_a_pair(word, partner, family.gap) { continue }
+      if not chosen.any(pair => pair.is_of(word, partner)) { chosen.push(Pair { word, partner }) }
+      if share is :first { return }
+    }
   }
 }
 
-fn Search.add_rest(
+fn Search.add_round(
   self,
   edit chosen: List<Pair>,
-  families: [Family],
-  with_sound: [Size],
-  wanted: Wanted,
+  families: [read Family],
+  kind: Kind,
+  share: Share,
+  most: Size,
 ) {
-  proved require have_every_pair(families, @words)
-  proved require every at, family in families {
-    if @has_sound(family) { with_sound.has(at) }
-  }
-
-  claim (old chosen).is_prefix_of(chosen) and chosen.size <= max(old chosen.size, max_pairs)
-  claim every at in old chosen.size..chosen.size {
-    chosen[at].suits(@words, @class, @sound)
-      and (wanted is :any_pair or chosen[at].contrasts(@sound))
-  }
-
-  claim if are_distinct(old chosen) { are_distinct(chosen) }
-  claim if chosen.size < max_pairs { @has_all(chosen, wanted) }
-
-  for done, at in with_sound {
-    invariant if chosen.size < max_pairs {
-      every earlier in with_sound[..done] {
-        earlier < families.size and @has_used_up(chosen, families[earlier], wanted)
-      }
-    }
-
-    @add_pairs(edit chosen, families[at], wanted)
-  }
-
-  prove if chosen.size < max_pairs { @has_all(chosen, wanted) } by {
-    none_is_missed(self, chosen, families, with_sound, wanted)
+  for family in families {
+    if chosen.size >= most { return }
+    @add_pairs(edit chosen, family, kind, share, most)
   }
 }
 
-// Pairs that contrast the sound come first, and then those that have it in both words. For variety,
-// every family is asked for one pair of a kind before any is asked for a second.
-pub fn choose(families: [Family], words: [Word], class: Class, sound: Unit) -> List<Pair> {
+// Returns the first `most` pairs, as a language may have billions. Pairs that contrast the sound
+// come first, and then those that have it in both words. For variety, every family is asked for one
+// pair of a kind before any is asked for the rest.
+pub fn choose(
+  families: [Family],
+  words: [Word],
+  class: Class,
+  sound: Unit,
+  most: Size,
+) -> List<Pair> {
   proved require have_every_pair(families, words)
   claim every pair in result { pair.suits(words, class, sound) }
-  claim result.size <= 3 and are_distinct(result)
+  claim result.size <= most and are_distinct(result)
 
-  // A pair is only left out if there are three others.
-  claim if result.size < 3 {
+  // A pair is only left out if there are enough others.
+  claim if result.size < most {
     every pair: Pair {
       if pair.suits(words, class, sound) { has_pair(result, pair.word, pair.partner) }
     }
@@ -247,24 +220,16 @@ pub fn choose(families: [Family], words: [Word], class: Class, sound: Unit) -> L
   }
 
   search = Search { words, class, sound }
-  var chosen = List<Pair>(), with_sound = List<Size>()
-  for at, family in families {
-    if chosen.size >= max_pairs { return chosen }
-    if not family.members.any(member => class.can_practise(sound, words[member])) { continue }
-    with_sound.push(at)
-    search.add_pairs(edit chosen, family, :contrasting, most: 1)
+  var chosen = List<Pair>(), useful = List<read Family>()
+  for family in families {
+    if chosen.size >= most { return chosen }
+    if not search.may_have_pairs(family) { continue }
+    useful.push(family)
+    search.add_pairs(edit chosen, family, :contrasting, :first, most)
   }
 
-  search.add_rest(edit chosen, families, with_sound, :contrasting)
-
-  // So far they all contrast the sound. If there's still room, no other pair does.
-  prove every pair in chosen { pair.contrasts(sound) }
-  for at in with_sound {
-    invariant every pair in chosen { pair.suits(words, class, sound) }
-
-    search.add_pairs(edit chosen, families[at], :any_pair, most: 1)
-  }
-
-  search.add_rest(edit chosen, families, with_sound, :any_pair)
+  search.add_round(edit chosen, useful, :contrasting, :all, most)
+  search.add_round(edit chosen, useful, :sharing, :first, most)
+  search.add_round(edit chosen, useful, :sharing, :all, most)
   chosen
 }

@@ -2,11 +2,11 @@ import ./language_file
 import ./lessons { LessonRange }
 
 // The class knows every unit but o and ng.
-fn pairs_for(sound: Str, words: Str) -> Text {
+fn pairs_for(sound: Str, words: Str, most: Size = 3) -> Text {
   known = "a e i u k l m n g t y aa ny '"
   language = language_file.parse("units: o ng {known}\nlesson 1: {known}\nwords: {words}")
   class = Class.after(language.lessons, [LessonRange { first: 1, last: 2 }])
-  choose(language.families, language.words, class, sound)
+  choose(language.families, language.words, class, sound, most)
     .map(pair => "{pair.word.text}/{pair.partner.text}")
     .join(" ")
 }
@@ -50,4 +50,16 @@ test "an accent or a run of hyphens can't be the sound that a pair differs by" {
   mark = each("\u{301}", "--")
   lines = "ŋma ŋ{mark}a\nunits: ŋ {mark}\nlesson 2: ŋ {mark}"
   expect pairs_for("m", lines) fails language_file.Mistakes { .. }
+}
+
+test "each family gives one pair of a kind, and then each gives the rest" {
+  expect pairs_for("m", "ma ka la ta mimi mini miti miki", most: 99)
+    == "ma/ka mimi/mini ma/la ma/ta mimi/miti mimi/miki mini/miti mini/miki miti/miki"
+}
+
+test "asking for more pairs only adds to the end" {
+  words = "ma me mi ka ke la mama mala mata lama"
+  all = pairs_for("m", words, most: 99).words().map(pair => "{pair}")
+  most = each(0..12)
+  expect all.size == 10 and pairs_for("m", words, most) == all.first_items(most).join(" ")
 }
