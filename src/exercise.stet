@@ -5,10 +5,9 @@ import ./pairs { Pair, differ_by_one_sound }
 import ./sentence { Sentence }
 import ./spelling { Run, Unit, Word, bare }
 
-const max_words = 6
-const max_pairs = 3
+pub data Exercise { words: List<Word>, pairs: List<Pair>, sentences: List<Sentence> }
 
-pub data Exercise { words: List<Word>, pairs: List<Pair>, sentence: Sentence? }
+pub data Counts { words: Size, pairs: Size, sentences: Size }
 
 spec fn uses_taught_units(word: Word, language: Language, covered: [LessonRange]) -> Bool {
   every unit in word.units { is_taught(unit, language.lessons, covered) }
@@ -57,7 +56,7 @@ pub spec fn Exercise.can_be_read(self, language: Language, covered: [LessonRange
   every word in @words + @pairs.map(pair => pair.word) + @pairs.map(pair => pair.partner) {
     language.words.has(word) and is_readable(word, language, covered)
   }
-    and if @sentence is some(sentence) {
+    and every sentence in @sentences {
       language.sentences.has(sentence)
         and every word in sentence.words { is_readable(word, language, covered) }
     }
@@ -104,14 +103,14 @@ pub proof fn marked_letters_never_stand_for_a_group(
   spelling.accents_hide_no_group(language.alphabet, word, run, group)
 }
 
-fn choose_words(words: [Word], class: Class, sound: Unit) -> List<Word> {
+fn choose_words(words: [Word], class: Class, sound: Unit, most: Size) -> List<Word> {
   claim every word in result { words.has(word) and class.can_practise(sound, word) }
-  claim result.size == min(max_words, words.count(word => class.can_practise(sound, word)))
-  claim result == words.filter(word => class.can_practise(sound, word)).first_items(6)
+  claim result.size == min(most, words.count(word => class.can_practise(sound, word)))
+  claim result == words.filter(word => class.can_practise(sound, word)).first_items(most)
 
   var chosen = List<Word>()
   for word in words {
-    if chosen.size < max_words and class.can_practise(sound, word) { chosen.push(word) }
+    if chosen.size < most and class.can_practise(sound, word) { chosen.push(word) }
   }
 
   chosen
@@ -122,29 +121,41 @@ fn suits(sentence: Sentence, class: Class, sound: Unit) -> Bool {
     and sentence.words.any(word => class.can_practise(sound, word))
 }
 
-// Takes the sentence with the most words that practise the sound, and the earliest in a tie.
-fn choose_sentence(sentences: [Sentence], class: Class, sound: Unit) -> Sentence? {
-  claim if result is some(chosen) { sentences.has(chosen) and suits(chosen, class, sound) }
-  claim if result is none {
-    every sentence in sentences { not suits(sentence, class, sound) }
+fn practice_in(sentence: Sentence, class: Class, sound: Unit) -> Size {
+  sentence.words.count(word => class.can_practise(sound, word))
+}
+
+// The positions of the sentences that suit, those with the most practice first, and then the
+// earliest.
+fn rank_sentences(sentences: [Sentence], class: Class, sound: Unit) -> List<Size> {
+  var ranked = List<(Size, Size)>()
+  for at, sentence in sentences {
+    if suits(sentence, class, sound) { ranked.push((at, practice_in(sentence, class, sound))) }
   }
 
-  var best: Sentence? = none, most_practice = 0
-  for sentence in sentences {
-    if not suits(sentence, class, sound) { continue }
-    practice = sentence.words.count(word => class.can_practise(sound, word))
-    if best is none or practice > most_practice {
-      best = sentence
-      most_practice = practice
+  ranked.sort_by_int(((_, practice)) => -practice)
+  ranked.map(((at, _)) => at)
+}
+
+fn choose_sentences(
+  sentences: [Sentence],
+  class: Class,
+  sound: Unit,
+  most: Size,
+) -> List<Sentence> {
+  claim every chosen in result { sentences.has(chosen) and suits(chosen, class, sound) }
+  claim if result.size < most {
+    every sentence in sentences {
+      if suits(sentence, class, sound) { result.has(sentence) }
     }
   }
 
-  best
+  rank_sentences(sentences, class, sound).first_items(most).map(at => sentences[at])
 }
 
 pub data UntaughtSound {}
 
-pub fn choose(language: Language, covered: [LessonRange], sound: Unit) -> Exercise {
+pub fn choose(language: Language, covered: [LessonRange], sound: Unit, most: Counts) -> Exercise {
   claim succeeds == is_taught(sound, language.lessons, covered)
 
   // The words are the educator's, have the sound, and use only taught units.
@@ -154,14 +165,16 @@ pub fn choose(language: Language, covered: [LessonRange], sound: Unit) -> Exerci
     }
   }
 
-  // They're the first six such words of the language's list, or all of them.
+  // They're the first such words of the language's list, or all of them.
   claim if succeeds {
     result.words
-      == language.words.filter(word => is_practice(word, language, covered, sound)).first_items(6)
+      == language.words
+        .filter(word => is_practice(word, language, covered, sound))
+        .first_items(most.words)
   }
 
   // If there's such a word, the exercise has one.
-  claim if succeeds and result.words.is_empty() {
+  claim if succeeds and most.words > 0 and result.words.is_empty() {
     every word in language.words { not is_practice(word, language, covered, sound) }
   }
 
@@ -169,9 +182,9 @@ pub fn choose(language: Language, covered: [LessonRange], sound: Unit) -> Exerci
     every pair in result.pairs { is_practice_pair(pair, language, covered, sound) }
   }
 
-  // A pair is only left out if there are three others.
+  // A pair is only left out if there are enough others.
   claim if succeeds { pairs.are_distinct(result.pairs) }
-  claim if succeeds and result.pairs.size < 3 {
+  claim if succeeds and result.pairs.size < most.pairs {
     every pair: Pair {
       if is_practice_pair(pair, language, covered, sound) {
         pairs.has_pair(result.pairs, pair.word, pair.partner)
@@ -190,11 +203,16 @@ pub fn choose(language: Language, covered: [LessonRange], sound: Unit) -> Exerci
     }
   }
 
-  // A sentence is sent if one qualifies, and never one that doesn't.
+  // Each sentence qualifies, and one that does is only left out if there are enough others.
   claim if succeeds {
-    match result.sentence {
-      some(sent) => language.sentences.has(sent) and qualifies(sent, language, covered, sound)
-      none => every other in language.sentences { not qualifies(other, language, covered, sound) }
+    every sent in result.sentences {
+      language.sentences.has(sent) and qualifies(sent, language, covered, sound)
+    }
+  }
+
+  claim if succeeds and result.sentences.size < most.sentences {
+    every other in language.sentences {
+      if qualifies(other, language, covered, sound) { result.sentences.has(other) }
     }
   }
 
@@ -205,10 +223,10 @@ pub fn choose(language: Language, covered: [LessonRange], sound: Unit) -> Exerci
   prove language.words.filter(word => class.can_practise(sound, word))
     == language.words.filter(word => is_practice(word, language, covered, sound))
   Exercise {
-    words: choose_words(language.words, class, sound),
-    pairs: pairs.choose(language.families, language.words, class, sound, max_pairs),
-    sentence: choose_sentence(language.sentences, class, sound),
+    words: choose_words(language.words, class, sound, most.words),
+    pairs: pairs.choose(language.families, language.words, class, sound, most.pairs),
+    sentences: choose_sentences(language.sentences, class, sound, most.sentences),
   }
 }
 
-pub fn Exercise.is_empty(self) -> Bool { @words.is_empty() and @sentence is none }
+pub fn Exercise.is_empty(self) -> Bool { @words.is_empty() and @sentences.is_empty() }

@@ -1,9 +1,14 @@
 import ./language_file
 import ./samples
 
-fn exercise_for(covered: Str, sound: Str, file: Str = samples.luganda) -> Exercise {
+fn exercise_for(
+  covered: Str,
+  sound: Str,
+  file: Str = samples.luganda,
+  sentences: Size = 1,
+) -> Exercise {
   ranges = lessons.parse_ranges(covered) else panic("the test's lessons are malformed")
-  choose(language_file.parse(file), ranges, sound)
+  choose(language_file.parse(file), ranges, sound, Counts { words: 6, pairs: 3, sentences })
 }
 
 fn words_for(covered: Str, sound: Str) -> Text {
@@ -36,7 +41,7 @@ test "knowing ny isn't knowing n, and a word with ny isn't practice for y" {
 test "a unit that no lesson teaches is never sent" { expect words_for("1-6", "o") == "kola" }
 
 fn sentence_for(covered: Str, sound: Str, file: Str = samples.luganda) -> Text? {
-  exercise_for(covered, sound, file).sentence?.text
+  exercise_for(covered, sound, file).sentences.first()?.text
 }
 
 test "a sentence needs every word to be readable, and one to have the sound" {
@@ -48,6 +53,15 @@ test "a sentence needs every word to be readable, and one to have the sound" {
 test "the sentence with the most practice is chosen" {
   expect sentence_for("1-4", "t") == "Maama ne taata."
   expect sentence_for("1-5", "t") == "Taata atema ennyama."
+}
+
+test "sentences are in order of practice, and then in the file's order" {
+  written = ["Ma la.", "Ma ma.", "La.", "Mama.", "Ma ma mo.", "Ma ma ma.", "Ma la ma."]
+  file = "units: a l m o\nlesson 1: a l m\nsentence: {written.join("\nsentence: ")}"
+  ranked = ["Ma ma ma.", "Ma ma.", "Ma la ma.", "Ma la.", "Mama."]
+  most = each(0..7)
+  expect exercise_for("1", "m", file, most).sentences.map(sentence => sentence.text).join(" ")
+    == ranked.first_items(most).join(" ")
 }
 
 test "a sight word counts only once its own lesson is covered" {

@@ -1,12 +1,14 @@
 // What's said over the network: one line of text comes in, and at most one datagram goes back.
 import unicode
-import ./exercise { Exercise }
+import ./exercise { Counts, Exercise }
 import ./language { Language }
 import ./lessons { LessonRange }
 import ./reply { Refusal, refuses }
 import ./spelling { Unit }
 
 pub const max_request_bytes = 512
+
+const per_reply = Counts { words: 6, pairs: 3, sentences: 1 }
 
 // The keys are the names that teachers type, as `spelling.normalize` gives them.
 pub type Languages = Map<Text, Language>
@@ -32,7 +34,7 @@ spec fn is_exercise_for(
   covered: [LessonRange],
   sound: Unit,
 ) -> Bool {
-  exercise.choose(language, covered, sound) returns chosen and any sent: Exercise {
+  exercise.choose(language, covered, sound, per_reply) returns chosen and any sent: Exercise {
     reply.is_fitted(sent, chosen) and text == reply.text_of(sent)
   }
 }
@@ -55,7 +57,7 @@ fn write_exercise(language: Language, covered: [LessonRange], sound: Unit) -> Te
   claim if succeeds { is_exercise_for(result, language, covered, sound) }
   claim if succeeds { can_be_read(result, language, covered) }
 
-  chosen = exercise.choose(language, covered, sound) catch exercise.UntaughtSound(_) {
+  chosen = exercise.choose(language, covered, sound, per_reply) catch exercise.UntaughtSound(_) {
     fail :untaught_sound
   }
 

@@ -38,8 +38,7 @@ pub spec fn text_of(exercise: Exercise) -> [u8] {
     "Pairs: ",
     exercise.pairs.map(pair => pair.word.text.bytes + "/" + pair.partner.text.bytes),
   )
-  sentence =
-    line_of("Sentence: ", if exercise.sentence is some(sent) { [sent.text.bytes] } else { [] })
+  sentence = line_of("Sentence: ", exercise.sentences.map(sent => sent.text.bytes))
   (words + pairs + sentence).join("\n")
 }
 
@@ -47,7 +46,7 @@ pub spec fn text_of(exercise: Exercise) -> [u8] {
 pub spec fn is_fitted(sent: Exercise, chosen: Exercise) -> Bool {
   sent.words == chosen.words.first_items(max(sent.words.size, 1))
     and sent.pairs == chosen.pairs.first_items(max(sent.pairs.size, 1))
-    and sent.sentence == chosen.sentence
+    and sent.sentences == chosen.sentences
     and (sent == chosen or text_of(chosen).size > 256)
 }
 
@@ -61,17 +60,20 @@ fn add_line(edit text: Text, label: Label, items: [Text]) {
 
 fn lay_out(exercise: Exercise) -> Text {
   claim result == text_of(exercise)
-  claim if exercise.words.size <= 1 and exercise.pairs.size <= 1 { result.size <= max_bytes }
+  claim if exercise.words.size <= 1 and exercise.pairs.size <= 1 and exercise.sentences.size <= 1 {
+    result.size <= max_bytes
+  }
 
   var text = ""
   add_line(edit text, :words, exercise.words.map(word => word.text))
   add_line(edit text, :pairs, exercise.pairs.map(pair => pair.word.text + "/" + pair.partner.text))
-  if exercise.sentence is some(sentence) { add_line(edit text, :sentence, [sentence.text]) }
+  add_line(edit text, :sentence, exercise.sentences.map(sentence => sentence.text))
   text
 }
 
 // Leaves out whole words and pairs, from the end of the longer list, until the rest fit.
 fn fit(take exercise: Exercise) -> Exercise {
+  proved require exercise.sentences.size <= 1
   claim lay_out(result).size <= max_bytes
   claim is_fitted(result, old exercise)
 
@@ -89,6 +91,7 @@ fn fit(take exercise: Exercise) -> Exercise {
 }
 
 pub fn of_exercise(take exercise: Exercise) -> Text {
+  proved require exercise.sentences.size <= 1
   claim result.size <= max_bytes
   claim any sent: Exercise { is_fitted(sent, old exercise) and result == text_of(sent) }
 

@@ -3,7 +3,8 @@ import ./lessons { LessonRange }
 
 fn reply_for(lines: Str) -> Text {
   language = language_file.parse("units: a e i o u m ŋ\nlesson 1: a e i o u m ŋ\n{lines}")
-  of_exercise(exercise.choose(language, [LessonRange { first: 1, last: 1 }], "m"))
+  most = exercise.Counts { words: 6, pairs: 3, sentences: 1 }
+  of_exercise(exercise.choose(language, [LessonRange { first: 1, last: 1 }], "m", most))
 }
 
 test "the longest sentence leaves room for the longest word and pair" {
