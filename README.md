@@ -16,6 +16,7 @@ prints
     Words: nywa nyuma menya manya nyumya
     Pairs: manya/mala nyuma/luma nyuma/tuma
     Sentence: Omwana anywa amata.
+    More
 
 languages/lug.txt is only a sample. No Luganda educator has checked it.
 

@@ -86,6 +86,10 @@ pub fn make_course(edit rng: Rng) -> Course {
     if rng.chance(0.4) { course.sentences.push(make_sentence(edit rng, words)) }
   }
 
+  if not course.sentences.is_empty() and rng.chance(0.3) {
+    course.sentences.push(pick(edit rng, course.sentences))
+  }
+
   course
 }
 

@@ -230,3 +230,21 @@ pub fn choose(language: Language, covered: [LessonRange], sound: Unit, most: Cou
 }
 
 pub fn Exercise.is_empty(self) -> Bool { @words.is_empty() and @sentences.is_empty() }
+
+pub fn Exercise.counts(self) -> Counts {
+  Counts { words: @words.size, pairs: @pairs.size, sentences: @sentences.size }
+}
+
+pub fn Exercise.first(self, most: Counts) -> Exercise {
+  Exercise {
+    words: @words.first_items(most.words),
+    pairs: @pairs.first_items(most.pairs),
+    sentences: @sentences.first_items(most.sentences),
+  }
+}
+
+pub fn Exercise.remove_first(edit self, counts: Counts) {
+  @words.remove_range(0, counts.words)
+  @pairs.remove_range(0, counts.pairs)
+  @sentences.remove_range(0, counts.sentences)
+}

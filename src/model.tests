@@ -62,11 +62,12 @@ fn Class.pairs(self, words: [Spoken], contrasting: Bool) -> List<Text> {
   families.map(family => family.value[0]) + families.flat_map(family => copy family.value[1..])
 }
 
-fn lay_out(words: [Text], pairs: [Text], sentence: Text?) -> Text {
+fn lay_out(words: [Text], pairs: [Text], sentence: Text?, says_more: Bool) -> Text {
   var lines = List<Text>()
   if not words.is_empty() { lines.push("Words: {words.join(" ")}") }
   if not pairs.is_empty() { lines.push("Pairs: {pairs.join(" ")}") }
   if sentence is some(text) { lines.push("Sentence: {text}") }
+  if says_more { lines.push("More") }
   lines.join("\n")
 }
 
@@ -80,6 +81,40 @@ type Case =
   | both_kinds_of_pair
   | word_left_out
   | pair_left_out
+  | repeated_sentence
+
+fn all_pages(
+  take words: List<Text>,
+  take pairs: List<Text>,
+  sentences: [Text],
+  edit reached: Set<Case>,
+) -> List<Text> {
+  var pages = List<Text>()
+  for number in 1..=99 {
+    sentence = sentences.get(number - 1)
+    rest = lay_out(words, pairs, sentence, says_more: false)
+    if words.size <= 6 and pairs.size <= 3 and sentences.size <= number and rest.size <= 256 {
+      return pages + [rest]
+    }
+
+    var word_count = min(words.size, 6), pair_count = min(pairs.size, 3)
+    while lay_out(words[..word_count], pairs[..pair_count], sentence, number < 99).size > 256 {
+      if pair_count >= word_count {
+        reached.add(:pair_left_out)
+        pair_count -= 1
+      } else {
+        reached.add(:word_left_out)
+        word_count -= 1
+      }
+    }
+
+    pages.push(lay_out(words[..word_count], pairs[..pair_count], sentence, number < 99))
+    words.remove_range(0, word_count)
+    pairs.remove_range(0, pair_count)
+  }
+
+  pages
+}
 
 fn Class.expected_reply(self, edit reached: Set<Case>) -> Text {
   advice = "Name all lessons covered, as in 1-8"
@@ -110,19 +145,10 @@ fn Class.expected_reply(self, edit reached: Set<Case>) -> Text {
 
   if 1 <= contrasting.size <= 2 and not sharing.is_empty() { reached.add(:both_kinds_of_pair) }
 
-  var words = practice.first_items(6).map(word => word.shown), pairs = contrasting + sharing
-  pairs.truncate(3)
-  while lay_out(words, pairs, best?.shown).size > 256 {
-    if pairs.size >= words.size {
-      reached.add(:pair_left_out)
-      _ = pairs.pop()
-    } else {
-      reached.add(:word_left_out)
-      _ = words.pop()
-    }
-  }
-
-  lay_out(words, pairs, best?.shown)
+  var sentences = List<Text>()
+  for each in ranked { sentences.push_unique(each.shown) }
+  if sentences.size < ranked.size { reached.add(:repeated_sentence) }
+  all_pages(practice.map(word => word.shown), contrasting + sharing, sentences, edit reached)[0]
 }
 
 const lesson_lists: List<(Str, List<Int>)> = [

@@ -1,14 +1,13 @@
 // What's said over the network: one line of text comes in, and at most one datagram goes back.
 import unicode
-import ./exercise { Counts, Exercise }
+import ./exercise
 import ./language { Language }
 import ./lessons { LessonRange }
-import ./reply { Refusal, refuses }
+import ./pages
+import ./reply { Page, Refusal, refuses }
 import ./spelling { Unit }
 
 pub const max_request_bytes = 512
-
-const per_reply = Counts { words: 6, pairs: 3, sentences: 1 }
 
 // The keys are the names that teachers type, as `spelling.normalize` gives them.
 pub type Languages = Map<Text, Language>
@@ -34,14 +33,14 @@ spec fn is_exercise_for(
   covered: [LessonRange],
   sound: Unit,
 ) -> Bool {
-  exercise.choose(language, covered, sound, per_reply) returns chosen and any sent: Exercise {
-    reply.is_fitted(sent, chosen) and text == reply.text_of(sent)
-  }
+  exercise.choose(language, covered, sound, pages.needed_for(1)) returns chosen
+    and pages.split(chosen, 1) is [sent]
+    and text == reply.text_of(sent)
 }
 
 spec fn can_be_read(text: Str, language: Language, covered: [LessonRange]) -> Bool {
-  any sent: Exercise {
-    text == reply.text_of(sent) and sent.can_be_read(language, covered)
+  any sent: Page {
+    text == reply.text_of(sent) and sent.exercise.can_be_read(language, covered)
   }
 }
 
@@ -57,17 +56,17 @@ fn write_exercise(language: Language, covered: [LessonRange], sound: Unit) -> Te
   claim if succeeds { is_exercise_for(result, language, covered, sound) }
   claim if succeeds { can_be_read(result, language, covered) }
 
-  chosen = exercise.choose(language, covered, sound, per_reply) catch exercise.UntaughtSound(_) {
+  chosen = exercise.choose(
+    language,
+    covered,
+    sound,
+    pages.needed_for(1),
+  ) catch exercise.UntaughtSound(_) {
     fail :untaught_sound
   }
 
   if chosen.is_empty() { fail :nothing_readable }
-  prove chosen.can_be_read(language, covered)
-  prove every sent: Exercise {
-    if reply.is_fitted(sent, chosen) { sent.can_be_read(language, covered) }
-  }
-
-  reply.of_exercise(chosen)
+  reply.of_page(pages.split(chosen, 1)[0])
 }
 
 fn answer(languages: Languages, line: Str) -> Text fails Refusal {

@@ -3,7 +3,9 @@ import ./exercise { Exercise }
 
 const max_bytes = 256
 
-// Every line of a reply begins with one of these.
+pub data Page { exercise: Exercise, has_more: Bool }
+
+// Every line of a reply begins with one of these, apart from a closing More.
 table Label | prefix: Str {
   words     | "Words: "
   pairs     | "Pairs: "
@@ -31,23 +33,25 @@ spec fn line_of(label: Str, items: [[u8]]) -> [[u8]] {
   if items.is_empty() { [] } else { [label.bytes + items.join(" ")] }
 }
 
-// What a teacher sees of an exercise: the whole text of everything in it, and nothing else.
-pub spec fn text_of(exercise: Exercise) -> [u8] {
+// What a teacher sees of a page: the whole text of everything in it, and nothing else.
+pub spec fn text_of(page: Page) -> [u8] {
+  exercise = page.exercise
   words = line_of("Words: ", exercise.words.map(word => word.text.bytes))
   pairs = line_of(
     "Pairs: ",
     exercise.pairs.map(pair => pair.word.text.bytes + "/" + pair.partner.text.bytes),
   )
   sentence = line_of("Sentence: ", exercise.sentences.map(sent => sent.text.bytes))
-  (words + pairs + sentence).join("\n")
+  (words + pairs + sentence).join("\n") + if page.has_more { "\nMore".bytes } else { [] }
 }
 
 // Only whole words and pairs are left out, never the first of either, and none if they all fit.
-pub spec fn is_fitted(sent: Exercise, chosen: Exercise) -> Bool {
-  sent.words == chosen.words.first_items(max(sent.words.size, 1))
-    and sent.pairs == chosen.pairs.first_items(max(sent.pairs.size, 1))
-    and sent.sentences == chosen.sentences
-    and (sent == chosen or text_of(chosen).size > 256)
+pub spec fn is_fitted(sent: Page, full: Page) -> Bool {
+  sent.exercise.words == full.exercise.words.first_items(max(sent.exercise.words.size, 1))
+    and sent.exercise.pairs == full.exercise.pairs.first_items(max(sent.exercise.pairs.size, 1))
+    and sent.exercise.sentences == full.exercise.sentences
+    and sent.has_more == full.has_more
+    and (sent == full or text_of(full).size > 256)
 }
 
 // A line with no items is left out.
@@ -58,42 +62,40 @@ fn add_line(edit text: Text, label: Label, items: [Text]) {
   text.add(items.join(" "))
 }
 
-fn lay_out(exercise: Exercise) -> Text {
-  claim result == text_of(exercise)
-  claim if exercise.words.size <= 1 and exercise.pairs.size <= 1 and exercise.sentences.size <= 1 {
+pub fn of_page(page: Page) -> Text {
+  claim result == text_of(page)
+  claim if page.exercise.words.size <= 1
+      and page.exercise.pairs.size <= 1
+      and page.exercise.sentences.size <= 1 {
     result.size <= max_bytes
   }
 
+  exercise = page.exercise
   var text = ""
   add_line(edit text, :words, exercise.words.map(word => word.text))
   add_line(edit text, :pairs, exercise.pairs.map(pair => pair.word.text + "/" + pair.partner.text))
   add_line(edit text, :sentence, exercise.sentences.map(sentence => sentence.text))
+  if page.has_more { text.add("\nMore") }
   text
 }
 
+pub fn Page.fits(self) -> Bool { of_page(self).size <= max_bytes }
+
 // Leaves out whole words and pairs, from the end of the longer list, until the rest fit.
-fn fit(take exercise: Exercise) -> Exercise {
-  proved require exercise.sentences.size <= 1
-  claim lay_out(result).size <= max_bytes
-  claim is_fitted(result, old exercise)
+pub fn fit(take page: Page) -> Page {
+  proved require page.exercise.sentences.size <= 1
+  claim text_of(result).size <= max_bytes
+  claim is_fitted(result, old page)
 
-  while lay_out(exercise).size > max_bytes {
-    decreases exercise.words.size + exercise.pairs.size
+  while not page.fits() {
+    decreases page.exercise.words.size + page.exercise.pairs.size
 
-    if exercise.words.size > exercise.pairs.size {
-      _ = exercise.words.pop()
+    if page.exercise.words.size > page.exercise.pairs.size {
+      _ = page.exercise.words.pop()
     } else {
-      _ = exercise.pairs.pop()
+      _ = page.exercise.pairs.pop()
     }
   }
 
-  exercise
-}
-
-pub fn of_exercise(take exercise: Exercise) -> Text {
-  proved require exercise.sentences.size <= 1
-  claim result.size <= max_bytes
-  claim any sent: Exercise { is_fitted(sent, old exercise) and result == text_of(sent) }
-
-  lay_out(fit(exercise))
+  page
 }

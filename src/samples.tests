@@ -22,4 +22,5 @@ pub const readme_exercise = """
   Words: nywa nyuma menya manya nyumya
   Pairs: manya/mala nyuma/luma nyuma/tuma
   Sentence: Omwana anywa amata.
+  More
   """

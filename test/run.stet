@@ -70,7 +70,7 @@ fn check_largest_sizes(port: net.Port) {
   check_many_phones(
     port,
     "big 1 b",
-    "Words: aaab aaba aabb aabc aabd aabe\nPairs: baaa/aaaa abaa/aaaa aaba/aaaa",
+    "Words: aaab aaba aabb aabc aabd aabe\nPairs: baaa/aaaa abaa/aaaa aaba/aaaa\nMore",
   )
 
   if exec.stop(server, :term, 10s) is not :exited(0) { panic("the server didn't stop cleanly") }

@@ -1,0 +1,47 @@
+import ./language_file
+import ./lessons { LessonRange }
+
+fn pages_for(lines: Str) -> List<Text> {
+  language = language_file.parse("units: a e i o u m\nlesson 1: a e i o u m\n{lines}")
+  chosen =
+    exercise.choose(language, [LessonRange { first: 1, last: 1 }], "m", needed_for(max_pages))
+  split(chosen, max_pages).map(page => reply.of_page(page))
+}
+
+const long_a = "ma".repeat(16)
+const long_e = "ma".repeat(15) + "me"
+
+test "More counts toward the limit, and what makes room for it begins the next page" {
+  sentence = "ma ".repeat(42) + "ma"
+  sent = pages_for("words: {long_a} {long_e}\nsentence: {sentence}")
+  expect sent
+    == ["Words: {long_a}\nPairs: {long_a}/{long_e}\nSentence: {sentence}\nMore", "Words: {long_e}"]
+  expect sent[0].size == 256
+}
+
+test "a page is the last if all that's left fits without More" {
+  sentence = "ma ".repeat(33) + "m"
+  sent = pages_for("words: {long_a} {long_e}\nsentence: {sentence}")
+  expect sent == ["Words: {long_a} {long_e}\nPairs: {long_a}/{long_e}\nSentence: {sentence}"]
+  expect sent[0].size == 256
+}
+
+test "a full page only says More if one of the lists goes on" {
+  full = "words: ma me mi mam mama mamam\nsentence: Ma."
+  page = "Words: ma me mi mam mama mamam\nPairs: ma/me ma/mi me/mi\nSentence: Ma."
+  expect pages_for(full) == [page]
+  expect pages_for("{full}\nwords: mamama") == ["{page}\nMore", "Words: mamama"]
+  expect pages_for("{full}\nsentence: Me.") == ["{page}\nMore", "Sentence: Me."]
+  expect pages_for("words: m a e i o") == ["Words: m\nPairs: m/a m/e m/i\nMore", "Pairs: m/o"]
+}
+
+test "page 99 keeps no room for More, whatever is left" {
+  words =
+    List.filled_by(600, n => "m" + n.to_radix(2, 15).replace("0", "aa").replace("1", "ee") + "m")
+  sentences = words.first_items(100).map(word => "{word} {"ma ".repeat(24)}ma")
+  sent = pages_for("words: {words.join(" ")}\nsentence: {sentences.join("\nsentence: ")}")
+  expect sent.size == 99
+  expect sent[97] == "Words: {words[291..294].join(" ")}\nSentence: {sentences[97]}\nMore"
+  expect sent[98] == "Words: {words[294..298].join(" ")}\nSentence: {sentences[98]}"
+  expect sent[98].size == 256
+}
