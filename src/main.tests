@@ -80,6 +80,20 @@ test "the same request gives the same exercise, after others and after a restart
   })
 }
 
+test "teachers who ask for different pages at once each get their own, in any order" {
+  requests = ["lug 1-8 ny page 2", "lug 1-8 ny", "lug 1-8 ny page 3", "lug 1-8 ny page 2"]
+  second = "Pairs: menya/manya"
+  scenarios.run(
+    main,
+    settings: arguments,
+    files: [("languages/lug.txt", samples.shipped_luganda)],
+    () => {
+      replies = simulate(only: [], () => tasks.map_index(4, i => ask(requests[i], "phone-{i}")))
+      expect replies == [second, samples.readme_exercise, "Sorry: the last page is 2", second]
+    },
+  )
+}
+
 test "teachers who ask at once each get their own class's exercise" {
   requests = ["lug 1 m", "lug 1-2 t", "lug 1-6 k"]
   with_server(() => {

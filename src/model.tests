@@ -82,6 +82,8 @@ type Case =
   | word_left_out
   | pair_left_out
   | repeated_sentence
+  | later_page
+  | past_last_page
 
 fn all_pages(
   take words: List<Text>,
@@ -116,7 +118,7 @@ fn all_pages(
   pages
 }
 
-fn Class.expected_reply(self, edit reached: Set<Case>) -> Text {
+fn Class.expected_reply(self, page: Int, edit reached: Set<Case>) -> Text {
   advice = "Name all lessons covered, as in 1-8"
   if not @knows(@sound) {
     reached.add(:untaught)
@@ -148,7 +150,15 @@ fn Class.expected_reply(self, edit reached: Set<Case>) -> Text {
   var sentences = List<Text>()
   for each in ranked { sentences.push_unique(each.shown) }
   if sentences.size < ranked.size { reached.add(:repeated_sentence) }
-  all_pages(practice.map(word => word.shown), contrasting + sharing, sentences, edit reached)[0]
+  pages =
+    all_pages(practice.map(word => word.shown), contrasting + sharing, sentences, edit reached)
+  if page > pages.size {
+    reached.add(:past_last_page)
+    return "Sorry: the last page is {pages.size}"
+  }
+
+  if page > 1 { reached.add(:later_page) }
+  pages[page - 1]
 }
 
 const lesson_lists: List<(Str, List<Int>)> = [
@@ -158,6 +168,16 @@ const lesson_lists: List<(Str, List<Int>)> = [
   ("1-3,2", [1, 2, 3]),
   ("3", [3]),
 ]
+
+// Asks with no page, and then for each page until one is refused.
+fn Class.compare_pages(self, languages: protocol.Languages, request: Str, edit reached: Set<Case>) {
+  expect protocol.reply_to(languages, request) == @expected_reply(1, edit reached)
+  for page in 1..=100 {
+    expected = @expected_reply(page, edit reached)
+    expect protocol.reply_to(languages, "{request} page {page}") == expected
+    if expected.starts_with("Sorry") { return }
+  }
+}
 
 // Asks for each sound of one language.
 fn compare_replies(seed: Int) -> Set<Case> {
@@ -172,8 +192,7 @@ fn compare_replies(seed: Int) -> Set<Case> {
       request = request.upper_ascii().replace("'", "’").replace("é", "e\u{301}")
     }
 
-    expected = Class { course, covered, sound }.expected_reply(edit reached)
-    expect protocol.reply_to(languages, request) == expected
+    Class { course, covered, sound }.compare_pages(languages, request, edit reached)
   }
 
   reached

@@ -4,6 +4,9 @@ import ./reply { Page }
 
 pub const max_pages = 99
 
+// A teacher may ask for any page, and is told if it's past the last.
+pub type PageNumber = Int where it >= 1
+
 pub type PageCount = Int where 1 <= it <= max_pages
 
 const per_page = Counts { words: 6, pairs: 3, sentences: 1 }

@@ -3,7 +3,7 @@ import unicode
 import ./exercise
 import ./language { Language }
 import ./lessons { LessonRange }
-import ./pages
+import ./pages { PageNumber }
 import ./reply { Page, Refusal, refuses }
 import ./spelling { Unit }
 
@@ -12,30 +12,64 @@ pub const max_request_bytes = 512
 // The keys are the names that teachers type, as `spelling.normalize` gives them.
 pub type Languages = Map<Text, Language>
 
-data Request { language: Text, covered: List<LessonRange>, sound: Text }
+// What may follow the sound.
+data Options { page: PageNumber = 1 }
+
+data Request {
+  language: Text,
+  covered: List<LessonRange>,
+  sound: Text,
+  options: Options = Options {},
+}
 
 fn without_closing_marks(line: Str) -> Str {
   unicode.split_suffix_where(line, c => c is '.' | '?' | '!' | '…' or c.is_space()).0
 }
 
-// Reads a line such as "lug 1-3, 5 ny". Phones often capitalize a message and end it with a full
-// stop, so those are ignored.
-fn parse_request(line: Str) -> Request? {
-  fields = unicode.words(without_closing_marks(line))
-  [language, _, .., sound] = fields[..] else return none
-  covered = try lessons.parse_ranges(fields[1..fields.size - 1].join(" "))
-  Request { language: spelling.normalize(language), covered, sound: spelling.normalize(sound) }
+// A number that's too large for an Int is still a page past the last.
+fn parse_page(digits: Str) -> PageNumber? { PageNumber.of(try digits.bytes.parse_size_clamped()) }
+
+fn parse_options(fields: [Str]) -> Options? {
+  match fields.map(field => field.lower_ascii()) {
+    [] => Options {}
+    ["page", digits] => Options { page: try parse_page(digits) }
+    else => none
+  }
 }
 
-spec fn is_exercise_for(
-  text: Str,
-  language: Language,
-  covered: [LessonRange],
-  sound: Unit,
-) -> Bool {
-  exercise.choose(language, covered, sound, pages.needed_for(1)) returns chosen
-    and pages.split(chosen, 1) is [sent]
-    and text == reply.text_of(sent)
+const max_option_fields = 2
+
+// Reads a line such as "lug 1-3, 5 ny page 2". Phones often capitalize a message and end it with a
+// full stop, so those are ignored.
+fn parse_request(line: Str) -> Request? {
+  fields = unicode.words(without_closing_marks(line))
+
+  // A sound may be typed like an option or a number, so it's the last field that could be one.
+  for at in reverse max(fields.size - 1 - max_option_fields, 2)..fields.size {
+    options = parse_options(fields[at + 1..]) else continue
+    covered = lessons.parse_ranges(fields[1..at].join(" ")) else continue
+    return Request {
+      language: spelling.normalize(fields[0]),
+      covered,
+      sound: spelling.normalize(fields[at]),
+      options,
+    }
+  }
+
+  none
+}
+
+// All the pages, whichever one is asked for.
+spec fn pages_for(language: Language, covered: [LessonRange], sound: Unit) -> [Page]
+    fails exercise.UntaughtSound {
+  pages.split(exercise.choose(language, covered, sound, pages.needed_for(99)), 99)
+}
+
+spec fn is_page(text: Str, all: [Page], number: PageNumber) -> Bool {
+  match all.get(number - 1) {
+    some(page) => text == reply.text_of(page)
+    none => text == "Sorry: the last page is ".bytes + signed_decimal(all.size)
+  }
 }
 
 spec fn can_be_read(text: Str, language: Language, covered: [LessonRange]) -> Bool {
@@ -44,29 +78,37 @@ spec fn can_be_read(text: Str, language: Language, covered: [LessonRange]) -> Bo
   }
 }
 
-fn write_exercise(language: Language, covered: [LessonRange], sound: Unit) -> Text fails Refusal {
+fn write_exercise(language: Language, covered: [LessonRange], sound: Unit, options: Options) -> Text
+    fails Refusal {
   claim if not lessons.is_taught(sound, language.lessons, covered) {
     fails :untaught_sound
   } else if not exercise.is_possible(language, covered, sound) {
     fails :nothing_readable
   } else {
-    succeeds
+    pages_for(language, covered, sound) returns all
+      and if options.page <= all.size {
+        succeeds and result == reply.text_of(all[options.page - 1])
+      } else {
+        fails :past_last_page(last) and last == all.size
+      }
   }
 
-  claim if succeeds { is_exercise_for(result, language, covered, sound) }
   claim if succeeds { can_be_read(result, language, covered) }
 
+  count = min(options.page, pages.max_pages)
   chosen = exercise.choose(
     language,
     covered,
     sound,
-    pages.needed_for(1),
+    pages.needed_for(count),
   ) catch exercise.UntaughtSound(_) {
     fail :untaught_sound
   }
 
   if chosen.is_empty() { fail :nothing_readable }
-  reply.of_page(pages.split(chosen, 1)[0])
+  so_far = pages.split(chosen, count)
+  page = so_far.get(options.page - 1) else fail :past_last_page(so_far.size)
+  reply.of_page(page)
 }
 
 fn answer(languages: Languages, line: Str) -> Text fails Refusal {
@@ -74,7 +116,7 @@ fn answer(languages: Languages, line: Str) -> Text fails Refusal {
   language = languages.get(request.language) else fail :unknown_language
   sound = language.alphabet.find_sound(request.sound) else fail :unknown_sound
   if request.covered.any(range => not language.reaches(range.last)) { fail :unknown_lesson }
-  write_exercise(language, request.covered, sound)
+  write_exercise(language, request.covered, sound, request.options)
 }
 
 // Returns none for what no teacher would have typed, which includes this server's own replies. Two
@@ -99,7 +141,8 @@ spec fn answers(text: Str, request: Request, languages: Languages) -> Bool {
   } else if not exercise.is_possible(language, request.covered, sound) {
     refuses(text, :nothing_readable)
   } else {
-    is_exercise_for(text, language, request.covered, sound)
+    pages_for(language, request.covered, sound) returns all
+      and is_page(text, all, request.options.page)
   }
 }
 

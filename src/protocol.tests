@@ -197,3 +197,59 @@ test "a request with punctuation is refused for the true reason" {
   expect ask_sample(each("lug 1-8 .", "."))
     == "Sorry: send language, lessons and sound, as in lug 1-8 ny"
 }
+
+test "each page has what no earlier one sent" {
+  expect ask_sample("lug 1-3 m page 3") == "Sentence: Maama ne taata."
+  expect ask_sample(each("lug 1-3 m", "lug 1-3 m page 1"))
+    == "Words: maama tema lima mala luma tuma\nPairs: tema/tuma lima/luma luma/tuma\n"
+      + "Sentence: Maama alima.\nMore"
+  expect ask_sample("lug 1-3 m page 2")
+    == "Words: amata omuti emiti\nSentence: Taata atema omuti.\nMore"
+  expect ask_sample("lug 1 m") == "Words: maama amata"
+}
+
+test "a page may be asked for as a phone would write it" {
+  expect ask_sample(each("lug 1-8 ny page 2", "Lug 1 – 7, 8 ny  PAGE 02 …")) == "Pairs: menya/manya"
+}
+
+test "a page past the last is told which that is, however large its number" {
+  page = each("4", "99", "100", "1000", "9".repeat(400))
+  expect ask_sample("lug 1-3 m page {page}") == "Sorry: the last page is 3"
+}
+
+test "the other refusals come before a page past the last" {
+  expect ask("ach 1-3 m page 9") fails :unknown_language
+  expect ask("lug 1-3 ma page 9") fails :unknown_sound
+  expect ask("lug 1-7 m page 9") fails :unknown_lesson
+  expect ask("lug 5 ny page 9") fails :nothing_readable
+  expect ask_sample("lug 1-7 ny page 2")
+    == "Sorry: those lessons don't teach that sound. Name all lessons covered, as in 1-8"
+}
+
+test "a page is never guessed at" {
+  end = each(
+    "ny page",
+    "ny page 0",
+    "ny page -1",
+    "ny page +1",
+    "ny 2",
+    "ny page2",
+    "ny page 1 page 2",
+    "page 2",
+  )
+  expect ask_sample("lug 1-8 {end}") == "Sorry: send language, lessons and sound, as in lug 1-8 ny"
+}
+
+test "page 99 is the last, whatever is left" {
+  words = List.filled_by(
+    600,
+    n => "m"
+      + n.to_radix(4, 5).char_list().map(digit => "{Char("aeio"[Int(digit) - '0'])}").join(""),
+  )
+  file = "units: a e i o m\nlesson 1: a e i o m\nwords: {words.join(" ")}"
+  languages: Languages = Map.of_pairs([("x", language_file.parse(file))])
+  expect answer(languages, "x 1 m page 98").ends_with("\nMore")
+  last = answer(languages, "x 1 m page 99")
+  expect last.lines()[0] == "Words: {words[588..594].join(" ")}" and not last.contains("More")
+  expect reply_to(languages, "x 1 m page 100") == "Sorry: the last page is 99"
+}

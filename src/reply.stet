@@ -15,19 +15,32 @@ table Label | prefix: Str {
 
 pub fn is_reply(text: Str) -> Bool { Label.all.any(label => text.starts_with(label.prefix)) }
 
+pub type Refusal =
+  | malformed
+  | unknown_language
+  | unknown_sound
+  | unknown_lesson
+  | untaught_sound
+  | nothing_readable
+  | past_last_page(Size)  // has the number of the last page
+
 // No message repeats any of the request, so a forged one can't choose what its victim is sent.
-pub table Refusal  | message: Str {
-  malformed        | "send language, lessons and sound, as in lug 1-8 ny"
-  unknown_language | "no such language here"
-  unknown_sound    | "that language has no such sound"
-  unknown_lesson   | "that language doesn't have so many lessons"
-  untaught_sound   | "those lessons don't teach that sound. Name all lessons covered, as in 1-8"
-  nothing_readable | "nothing with that sound can be read yet. Name all lessons covered, as in 1-8"
+fn Refusal.message(self) -> Text {
+  match self {
+    :malformed => "send language, lessons and sound, as in lug 1-8 ny"
+    :unknown_language => "no such language here"
+    :unknown_sound => "that language has no such sound"
+    :unknown_lesson => "that language doesn't have so many lessons"
+    :untaught_sound => "those lessons don't teach that sound. Name all lessons covered, as in 1-8"
+    :nothing_readable =>
+      "nothing with that sound can be read yet. Name all lessons covered, as in 1-8"
+    :past_last_page(last) => "the last page is {last}"
+  }
 }
 
-pub spec fn refuses(text: Str, refusal: Refusal) -> Bool { text == "Sorry: " + refusal.message }
+pub spec fn refuses(text: Str, refusal: Refusal) -> Bool { text == "Sorry: " + refusal.message() }
 
-pub fn of_refusal(refusal: Refusal) -> Text { Label.refusal.prefix + refusal.message }
+pub fn of_refusal(refusal: Refusal) -> Text { Label.refusal.prefix + refusal.message() }
 
 spec fn line_of(label: Str, items: [[u8]]) -> [[u8]] {
   if items.is_empty() { [] } else { [label.bytes + items.join(" ")] }

@@ -24,7 +24,7 @@ test "a word that's one byte over the limit is left out whole" {
     == "Words: {words[..3].join(" ")}\nSentence: {sentence}.\nMore"
 }
 
-test "every reply can be told from a request" {
-  expect Refusal.all.all(refusal => is_reply(of_refusal(refusal)))
+test "every reply can be told from a request" (refusal: Refusal) {
+  expect is_reply(of_refusal(refusal))
   expect is_reply(reply_for(each("words: ma", "sentence: Ma.")))
 }
