@@ -9,6 +9,9 @@ pub data Exercise { words: List<Word>, pairs: List<Pair>, sentences: List<Senten
 
 pub data Counts { words: Size, pairs: Size, sentences: Size }
 
+// What a teacher asks for. Anything that would qualify with just the `earlier` lessons is left out.
+pub data Topic { covered: List<LessonRange>, sound: Unit, earlier: List<LessonRange> = [] }
+
 spec fn uses_taught_units(word: Word, language: Language, covered: [LessonRange]) -> Bool {
   every unit in word.units { is_taught(unit, language.lessons, covered) }
 }
@@ -49,6 +52,27 @@ spec fn qualifies(
 pub spec fn is_possible(language: Language, covered: [LessonRange], sound: Unit) -> Bool {
   any word in language.words { is_practice(word, language, covered, sound) }
     or any sentence in language.sentences { qualifies(sentence, language, covered, sound) }
+}
+
+spec fn Topic.wants_word(self, language: Language, word: Word) -> Bool {
+  is_practice(word, language, @covered, @sound)
+    and not is_practice(word, language, @earlier, @sound)
+}
+
+spec fn Topic.wants_pair(self, language: Language, pair: Pair) -> Bool {
+  is_practice_pair(pair, language, @covered, @sound)
+    and not is_practice_pair(pair, language, @earlier, @sound)
+}
+
+spec fn Topic.wants_sentence(self, language: Language, sentence: Sentence) -> Bool {
+  qualifies(sentence, language, @covered, @sound)
+    and not qualifies(sentence, language, @earlier, @sound)
+}
+
+pub spec fn Topic.wants_anything(self, language: Language) -> Bool {
+  any word in language.words { @wants_word(language, word) }
+    or any pair: Pair { @wants_pair(language, pair) }
+    or any sentence in language.sentences { @wants_sentence(language, sentence) }
 }
 
 // The words have to be the language's own, or nya could pass as a word of n, y and a.
@@ -103,14 +127,24 @@ pub proof fn marked_letters_never_stand_for_a_group(
   spelling.accents_hide_no_group(language.alphabet, word, run, group)
 }
 
-fn choose_words(words: [Word], class: Class, sound: Unit, most: Size) -> List<Word> {
-  claim every word in result { words.has(word) and class.can_practise(sound, word) }
-  claim result.size == min(most, words.count(word => class.can_practise(sound, word)))
-  claim result == words.filter(word => class.can_practise(sound, word)).first_items(most)
+fn is_new_word(word: Word, class: Class, earlier: Class, sound: Unit) -> Bool {
+  class.can_practise(sound, word) and not earlier.can_practise(sound, word)
+}
+
+fn choose_words(
+  words: [Word],
+  class: Class,
+  earlier: Class,
+  sound: Unit,
+  most: Size,
+) -> List<Word> {
+  claim every word in result { words.has(word) and is_new_word(word, class, earlier, sound) }
+  claim result.size == min(most, words.count(word => is_new_word(word, class, earlier, sound)))
+  claim result == words.filter(word => is_new_word(word, class, earlier, sound)).first_items(most)
 
   var chosen = List<Word>()
   for word in words {
-    if chosen.size < most and class.can_practise(sound, word) { chosen.push(word) }
+    if chosen.size < most and is_new_word(word, class, earlier, sound) { chosen.push(word) }
   }
 
   chosen
@@ -121,16 +155,22 @@ fn suits(sentence: Sentence, class: Class, sound: Unit) -> Bool {
     and sentence.words.any(word => class.can_practise(sound, word))
 }
 
+fn is_new_sentence(sentence: Sentence, class: Class, earlier: Class, sound: Unit) -> Bool {
+  suits(sentence, class, sound) and not suits(sentence, earlier, sound)
+}
+
 fn practice_in(sentence: Sentence, class: Class, sound: Unit) -> Size {
   sentence.words.count(word => class.can_practise(sound, word))
 }
 
 // The positions of the sentences that suit, those with the most practice first, and then the
 // earliest.
-fn rank_sentences(sentences: [Sentence], class: Class, sound: Unit) -> List<Size> {
+fn rank_sentences(sentences: [Sentence], class: Class, earlier: Class, sound: Unit) -> List<Size> {
   var ranked = List<(Size, Size)>()
   for at, sentence in sentences {
-    if suits(sentence, class, sound) { ranked.push((at, practice_in(sentence, class, sound))) }
+    if is_new_sentence(sentence, class, earlier, sound) {
+      ranked.push((at, practice_in(sentence, class, sound)))
+    }
   }
 
   ranked.sort_by_int(((_, practice)) => -practice)
@@ -140,63 +180,63 @@ fn rank_sentences(sentences: [Sentence], class: Class, sound: Unit) -> List<Size
 fn choose_sentences(
   sentences: [Sentence],
   class: Class,
+  earlier: Class,
   sound: Unit,
   most: Size,
 ) -> List<Sentence> {
-  claim every chosen in result { sentences.has(chosen) and suits(chosen, class, sound) }
+  claim every chosen in result {
+    sentences.has(chosen) and is_new_sentence(chosen, class, earlier, sound)
+  }
+
   claim if result.size < most {
     every sentence in sentences {
-      if suits(sentence, class, sound) { result.has(sentence) }
+      if is_new_sentence(sentence, class, earlier, sound) { result.has(sentence) }
     }
   }
 
-  rank_sentences(sentences, class, sound).first_items(most).map(at => sentences[at])
+  rank_sentences(sentences, class, earlier, sound).first_items(most).map(at => sentences[at])
 }
 
 pub data UntaughtSound {}
 
-pub fn choose(language: Language, covered: [LessonRange], sound: Unit, most: Counts) -> Exercise {
-  claim succeeds == is_taught(sound, language.lessons, covered)
+pub fn choose(language: Language, topic: Topic, most: Counts) -> Exercise {
+  claim succeeds == is_taught(topic.sound, language.lessons, topic.covered)
 
   // The words are the educator's, have the sound, and use only taught units.
   claim if succeeds {
     every word in result.words {
-      language.words.has(word) and is_practice(word, language, covered, sound)
+      language.words.has(word) and topic.wants_word(language, word)
     }
   }
 
   // They're the first such words of the language's list, or all of them.
   claim if succeeds {
     result.words
-      == language.words
-        .filter(word => is_practice(word, language, covered, sound))
-        .first_items(most.words)
+      == language.words.filter(word => topic.wants_word(language, word)).first_items(most.words)
   }
 
   // If there's such a word, the exercise has one.
   claim if succeeds and most.words > 0 and result.words.is_empty() {
-    every word in language.words { not is_practice(word, language, covered, sound) }
+    every word in language.words { not topic.wants_word(language, word) }
   }
 
   claim if succeeds {
-    every pair in result.pairs { is_practice_pair(pair, language, covered, sound) }
+    every pair in result.pairs { topic.wants_pair(language, pair) }
   }
 
   // A pair is only left out if there are enough others.
   claim if succeeds { pairs.are_distinct(result.pairs) }
   claim if succeeds and result.pairs.size < most.pairs {
     every pair: Pair {
-      if is_practice_pair(pair, language, covered, sound) {
-        pairs.has_pair(result.pairs, pair.word, pair.partner)
-      }
+      if topic.wants_pair(language, pair) { pairs.has_pair(result.pairs, pair.word, pair.partner) }
     }
   }
 
   // One that doesn't contrast the sound comes after all that do.
   claim if succeeds {
     every at, sent in result.pairs {
-      sent.contrasts(sound) or every pair: Pair {
-        if is_practice_pair(pair, language, covered, sound) and pair.contrasts(sound) {
+      sent.contrasts(topic.sound) or every pair: Pair {
+        if topic.wants_pair(language, pair) and pair.contrasts(topic.sound) {
           pairs.has_pair(result.pairs[..at], pair.word, pair.partner)
         }
       }
@@ -206,30 +246,42 @@ pub fn choose(language: Language, covered: [LessonRange], sound: Unit, most: Cou
   // Each sentence qualifies, and one that does is only left out if there are enough others.
   claim if succeeds {
     every sent in result.sentences {
-      language.sentences.has(sent) and qualifies(sent, language, covered, sound)
+      language.sentences.has(sent) and topic.wants_sentence(language, sent)
     }
   }
 
   claim if succeeds and result.sentences.size < most.sentences {
     every other in language.sentences {
-      if qualifies(other, language, covered, sound) { result.sentences.has(other) }
+      if topic.wants_sentence(language, other) { result.sentences.has(other) }
     }
   }
 
-  class = Class.after(language.lessons, covered)
-  if not class.units.has(sound) { fail UntaughtSound {} }
+  class = Class.after(language.lessons, topic.covered)
+  if not class.units.has(topic.sound) { fail UntaughtSound {} }
+  earlier = Class.after(language.lessons, topic.earlier)
 
   // The class can practise just the words that the lessons allow.
-  prove language.words.filter(word => class.can_practise(sound, word))
-    == language.words.filter(word => is_practice(word, language, covered, sound))
+  prove language.words.filter(word => is_new_word(word, class, earlier, topic.sound))
+    == language.words.filter(word => topic.wants_word(language, word))
   Exercise {
-    words: choose_words(language.words, class, sound, most.words),
-    pairs: pairs.choose(language.families, language.words, class, sound, most.pairs),
-    sentences: choose_sentences(language.sentences, class, sound, most.sentences),
+    words: choose_words(language.words, class, earlier, topic.sound, most.words),
+    pairs: pairs.choose(language.families, language.words, class, earlier, topic.sound, most.pairs),
+    sentences: choose_sentences(language.sentences, class, earlier, topic.sound, most.sentences),
   }
 }
 
-pub fn Exercise.is_empty(self) -> Bool { @words.is_empty() and @sentences.is_empty() }
+// Whether anything qualifies, new or not.
+pub fn has_practice(language: Language, covered: [LessonRange], sound: Unit) -> Bool {
+  claim result == is_possible(language, covered, sound)
+
+  class = Class.after(language.lessons, covered)
+  language.words.any(word => class.can_practise(sound, word))
+    or language.sentences.any(sentence => suits(sentence, class, sound))
+}
+
+pub fn Exercise.is_empty(self) -> Bool {
+  @words.is_empty() and @pairs.is_empty() and @sentences.is_empty()
+}
 
 pub fn Exercise.counts(self) -> Counts {
   Counts { words: @words.size, pairs: @pairs.size, sentences: @sentences.size }

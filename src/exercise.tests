@@ -8,7 +8,11 @@ fn exercise_for(
   sentences: Size = 1,
 ) -> Exercise {
   ranges = lessons.parse_ranges(covered) else panic("the test's lessons are malformed")
-  choose(language_file.parse(file), ranges, sound, Counts { words: 6, pairs: 3, sentences })
+  choose(
+    language_file.parse(file),
+    Topic { covered: ranges, sound },
+    Counts { words: 6, pairs: 3, sentences },
+  )
 }
 
 fn words_for(covered: Str, sound: Str) -> Text {

@@ -24,8 +24,30 @@ pub fn parse_ranges(text: Str) -> List<LessonRange>? {
   ranges
 }
 
+spec fn names(ranges: [LessonRange], number: Int) -> Bool {
+  any range in ranges { range.first <= number <= range.last }
+}
+
+// Leaves out the highest-numbered lesson, wherever it's named.
+pub fn without_last(covered: [LessonRange]) -> List<LessonRange> {
+  claim every number: Int {
+    names(result, number)
+      == (names(covered, number) and any range in covered { number < range.last })
+  }
+
+  highest = covered.map(range => range.last).max() else return []
+  var earlier = List<LessonRange>()
+  for range in covered {
+    if range.first < highest {
+      earlier.push(LessonRange { first: range.first, last: min(range.last, highest - 1) })
+    }
+  }
+
+  earlier
+}
+
 pub spec fn is_covered(lesson: Lesson, covered: [LessonRange]) -> Bool {
-  any range in covered { range.first <= lesson.number <= range.last }
+  names(covered, lesson.number)
 }
 
 pub spec fn is_taught(unit: Unit, lessons: [Lesson], covered: [LessonRange]) -> Bool {

@@ -3,8 +3,8 @@ import ./lessons { LessonRange }
 
 fn pages_for(lines: Str) -> List<Text> {
   language = language_file.parse("units: a e i o u m\nlesson 1: a e i o u m\n{lines}")
-  chosen =
-    exercise.choose(language, [LessonRange { first: 1, last: 1 }], "m", needed_for(max_pages))
+  topic = exercise.Topic { covered: [LessonRange { first: 1, last: 1 }], sound: "m" }
+  chosen = exercise.choose(language, topic, needed_for(max_pages))
   split(chosen, max_pages).map(page => reply.of_page(page))
 }
 

@@ -112,11 +112,12 @@ fn Pair.is_of(self, a: Word, b: Word) -> Bool {
     or (@word.units == b.units and @partner.units == a.units)
 }
 
-pub spec fn Pair.suits(self, words: [Word], class: Class, sound: Unit) -> Bool {
+pub spec fn Pair.suits(self, words: [Word], class: Class, earlier: Class, sound: Unit) -> Bool {
   words.has(@word)
     and words.has(@partner)
     and class.can_practise(sound, @word)
     and class.can_sound_out(@partner)
+    and not (earlier.can_sound_out(@word) and earlier.can_sound_out(@partner))
     and differ_by_one_sound(@word, @partner)
 }
 
@@ -137,7 +138,8 @@ type Kind = contrasting | sharing
 // How many of a family's pairs it's asked for.
 type Share = first | all
 
-type Search { words: [Word], class: read Class, sound: Unit }
+// A pair is left out if the `earlier` class could sound out both of its words.
+type Search { words: [Word], class: read Class, earlier: read Class, sound: Unit }
 
 fn Search.can_lead(self, word: Word, gap: Size, kind: Kind) -> Bool {
   (word.units.get(gap) == @sound) == (kind is :contrasting) and @class.can_practise(@sound, word)
@@ -147,8 +149,13 @@ fn Search.can_follow(self, partner: Word, gap: Size) -> Bool {
   partner.units.get(gap) != @sound and @class.can_sound_out(partner)
 }
 
+fn Search.is_new(self, word: Word) -> Bool {
+  not @earlier.can_sound_out(word) and @class.can_sound_out(word)
+}
+
 fn Search.may_have_pairs(self, family: Family) -> Bool {
   family.members.any(at => @class.can_practise(@sound, @words[at]))
+    and family.members.any(at => @is_new(@words[at]))
 }
 
 // Adds those of the family's pairs that haven't been chosen yet, until there are `most` in all.
@@ -163,9 +170,12 @@ fn Search.add_pairs(
   leaders = family.members.filter(at => @can_lead(@words[at], family.gap, kind))
   if leaders.is_empty() { return }
   partners = family.members.filter(at => @can_follow(@words[at], family.gap))
+
+  // Trying every old word against every other would take too long in a large family.
+  new_partners = partners.filter(at => not @earlier.can_sound_out(@words[at]))
   for at in leaders {
     word = @words[at]
-    for other in partners {
+    for other in if @earlier.can_sound_out(word) { new_partners[..] } else { partners[..] } {
       if chosen.size >= most { return }
       partner = @words[other]
       if not are_a_pair(word, partner, family.gap) { continue }
@@ -196,30 +206,31 @@ pub fn choose(
   families: [Family],
   words: [Word],
   class: Class,
+  earlier: Class,
   sound: Unit,
   most: Size,
 ) -> List<Pair> {
   proved require have_every_pair(families, words)
-  claim every pair in result { pair.suits(words, class, sound) }
+  claim every pair in result { pair.suits(words, class, earlier, sound) }
   claim result.size <= most and are_distinct(result)
 
   // A pair is only left out if there are enough others.
   claim if result.size < most {
     every pair: Pair {
-      if pair.suits(words, class, sound) { has_pair(result, pair.word, pair.partner) }
+      if pair.suits(words, class, earlier, sound) { has_pair(result, pair.word, pair.partner) }
     }
   }
 
   // One that doesn't contrast the sound comes after all that do.
   claim every at, sent in result {
     sent.contrasts(sound) or every pair: Pair {
-      if pair.suits(words, class, sound) and pair.contrasts(sound) {
+      if pair.suits(words, class, earlier, sound) and pair.contrasts(sound) {
         has_pair(result[..at], pair.word, pair.partner)
       }
     }
   }
 
-  search = Search { words, class, sound }
+  search = Search { words, class, earlier, sound }
   var chosen = List<Pair>(), useful = List<read Family>()
   for family in families {
     if chosen.size >= most { return chosen }

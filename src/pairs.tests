@@ -2,11 +2,14 @@ import ./language_file
 import ./lessons { LessonRange }
 
 // The class knows every unit but o and ng.
-fn pairs_for(sound: Str, words: Str, most: Size = 3) -> Text {
+fn pairs_for(sound: Str, words: Str, most: Size = 3, known_before: Str = "") -> Text {
   known = "a e i u k l m n g t y aa ny '"
-  language = language_file.parse("units: o ng {known}\nlesson 1: {known}\nwords: {words}")
+  language = language_file.parse(
+    "units: o ng {known}\nlesson 1: {known}\nlesson 3: {known_before}\nwords: {words}"
+  )
   class = Class.after(language.lessons, [LessonRange { first: 1, last: 2 }])
-  choose(language.families, language.words, class, sound, most)
+  earlier = Class.after(language.lessons, [LessonRange { first: 3, last: 3 }])
+  choose(language.families, language.words, class, earlier, sound, most)
     .map(pair => "{pair.word.text}/{pair.partner.text}")
     .join(" ")
 }
@@ -62,4 +65,16 @@ test "asking for more pairs only adds to the end" {
   all = pairs_for("m", words, most: 99).words().map(pair => "{pair}")
   most = each(0..12)
   expect all.size == 10 and pairs_for("m", words, most) == all.first_items(most).join(" ")
+}
+
+test "a pair is new if either word is" {
+  expect pairs_for("m", "ma ka la", known_before: "a k m") == "ma/la"
+  expect pairs_for("m", "ma ka la", known_before: "a k l") == "ma/ka ma/la"
+  expect pairs_for("m", "ma me mi", known_before: "a i m") == "ma/me me/mi"
+  expect pairs_for("m", "ma me mo", known_before: "a e m") == ""
+}
+
+test "each family gives one new pair before any gives a second" {
+  expect pairs_for("m", "ma ka la ta mimi mini miti", most: 4, known_before: "a i k m")
+    == "ma/la mimi/mini ma/ta mimi/miti"
 }

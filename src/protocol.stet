@@ -1,6 +1,6 @@
 // What's said over the network: one line of text comes in, and at most one datagram goes back.
 import unicode
-import ./exercise
+import ./exercise { Topic, UntaughtSound }
 import ./language { Language }
 import ./lessons { LessonRange }
 import ./pages { PageNumber }
@@ -13,7 +13,7 @@ pub const max_request_bytes = 512
 pub type Languages = Map<Text, Language>
 
 // What may follow the sound.
-data Options { page: PageNumber = 1 }
+data Options { page: PageNumber = 1, only_new: Bool = false }
 
 data Request {
   language: Text,
@@ -32,12 +32,17 @@ fn parse_page(digits: Str) -> PageNumber? { PageNumber.of(try digits.bytes.parse
 fn parse_options(fields: [Str]) -> Options? {
   match fields.map(field => field.lower_ascii()) {
     [] => Options {}
+    ["new"] => Options { only_new: true }
     ["page", digits] => Options { page: try parse_page(digits) }
+    ["new", "page", digits] | ["page", digits, "new"] => Options {
+      page: try parse_page(digits),
+      only_new: true,
+    }
     else => none
   }
 }
 
-const max_option_fields = 2
+const max_option_fields = 3
 
 // Reads a line such as "lug 1-3, 5 ny page 2". Phones often capitalize a message and end it with a
 // full stop, so those are ignored.
@@ -59,10 +64,14 @@ fn parse_request(line: Str) -> Request? {
   none
 }
 
+fn Request.topic(self, sound: Unit) -> Topic {
+  earlier = if @options.only_new { lessons.without_last(@covered) } else { [] }
+  Topic { covered: @covered, sound, earlier }
+}
+
 // All the pages, whichever one is asked for.
-spec fn pages_for(language: Language, covered: [LessonRange], sound: Unit) -> [Page]
-    fails exercise.UntaughtSound {
-  pages.split(exercise.choose(language, covered, sound, pages.needed_for(99)), 99)
+spec fn pages_for(language: Language, topic: Topic) -> [Page] fails UntaughtSound {
+  pages.split(exercise.choose(language, topic, pages.needed_for(99)), 99)
 }
 
 spec fn is_page(text: Str, all: [Page], number: PageNumber) -> Bool {
@@ -78,36 +87,37 @@ spec fn can_be_read(text: Str, language: Language, covered: [LessonRange]) -> Bo
   }
 }
 
-fn write_exercise(language: Language, covered: [LessonRange], sound: Unit, options: Options) -> Text
-    fails Refusal {
-  claim if not lessons.is_taught(sound, language.lessons, covered) {
+fn write_page(language: Language, topic: Topic, number: PageNumber) -> Text fails Refusal {
+  claim if not lessons.is_taught(topic.sound, language.lessons, topic.covered) {
     fails :untaught_sound
-  } else if not exercise.is_possible(language, covered, sound) {
+  } else if not exercise.is_possible(language, topic.covered, topic.sound) {
     fails :nothing_readable
+  } else if not topic.wants_anything(language) {
+    fails :nothing_new
   } else {
-    pages_for(language, covered, sound) returns all
-      and if options.page <= all.size {
-        succeeds and result == reply.text_of(all[options.page - 1])
+    pages_for(language, topic) returns all
+      and if number <= all.size {
+        succeeds and result == reply.text_of(all[number - 1])
       } else {
         fails :past_last_page(last) and last == all.size
       }
   }
 
-  claim if succeeds { can_be_read(result, language, covered) }
+  claim if succeeds { can_be_read(result, language, topic.covered) }
 
-  count = min(options.page, pages.max_pages)
-  chosen = exercise.choose(
-    language,
-    covered,
-    sound,
-    pages.needed_for(count),
-  ) catch exercise.UntaughtSound(_) {
+  count = min(number, pages.max_pages)
+  chosen = exercise.choose(language, topic, pages.needed_for(count)) catch UntaughtSound(_) {
     fail :untaught_sound
   }
 
-  if chosen.is_empty() { fail :nothing_readable }
+  if chosen.is_empty() {
+    is_all_old =
+      not topic.earlier.is_empty() and exercise.has_practice(language, topic.covered, topic.sound)
+    fail if is_all_old { :nothing_new } else { :nothing_readable }
+  }
+
   so_far = pages.split(chosen, count)
-  page = so_far.get(options.page - 1) else fail :past_last_page(so_far.size)
+  page = so_far.get(number - 1) else fail :past_last_page(so_far.size)
   reply.of_page(page)
 }
 
@@ -116,7 +126,7 @@ fn answer(languages: Languages, line: Str) -> Text fails Refusal {
   language = languages.get(request.language) else fail :unknown_language
   sound = language.alphabet.find_sound(request.sound) else fail :unknown_sound
   if request.covered.any(range => not language.reaches(range.last)) { fail :unknown_lesson }
-  write_exercise(language, request.covered, sound, request.options)
+  write_page(language, request.topic(sound), request.options.page)
 }
 
 // Returns none for what no teacher would have typed, which includes this server's own replies. Two
@@ -140,8 +150,10 @@ spec fn answers(text: Str, request: Request, languages: Languages) -> Bool {
     refuses(text, :untaught_sound)
   } else if not exercise.is_possible(language, request.covered, sound) {
     refuses(text, :nothing_readable)
+  } else if not request.topic(sound).wants_anything(language) {
+    refuses(text, :nothing_new)
   } else {
-    pages_for(language, request.covered, sound) returns all
+    pages_for(language, request.topic(sound)) returns all
       and is_page(text, all, request.options.page)
   }
 }

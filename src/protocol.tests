@@ -95,6 +95,7 @@ test "a request that can't be met is told why" {
 test "a lesson that the file skips may be named, and teaches nothing" {
   language = language_file.parse("units: a m o\nlesson 1: a m\nlesson 3: o\nwords: ma mo")
   expect answer(Map.of_pairs([("lug", language)]), "lug 1-2 m") == "Words: ma"
+  expect answer(Map.of_pairs([("lug", language)]), "lug 1-2 m new") fails :nothing_new
 }
 
 test "the same lessons give the same exercise, however they're listed" {
@@ -226,7 +227,7 @@ test "the other refusals come before a page past the last" {
     == "Sorry: those lessons don't teach that sound. Name all lessons covered, as in 1-8"
 }
 
-test "a page is never guessed at" {
+test "what follows the sound is never guessed at" {
   end = each(
     "ny page",
     "ny page 0",
@@ -236,6 +237,10 @@ test "a page is never guessed at" {
     "ny page2",
     "ny page 1 page 2",
     "page 2",
+    "ny new new",
+    "ny page new 2",
+    "ny new page 2 new",
+    "ny more",
   )
   expect ask_sample("lug 1-8 {end}") == "Sorry: send language, lessons and sound, as in lug 1-8 ny"
 }
@@ -252,4 +257,59 @@ test "page 99 is the last, whatever is left" {
   last = answer(languages, "x 1 m page 99")
   expect last.lines()[0] == "Words: {words[588..594].join(" ")}" and not last.contains("More")
   expect reply_to(languages, "x 1 m page 100") == "Sorry: the last page is 99"
+}
+
+test "new keeps only what the last lesson adds" {
+  expect ask_sample("lug 1-11 a new")
+    == "Words: ennyama ennyumba amazzi\nSentence: Taata azimba ennyumba.\nMore"
+  expect ask_sample(each("lug 1-11 a new page 2", "Lug 11, 1 – 10 a Page 2 NEW."))
+    == "Sentence: Ente enywa amazzi."
+  expect ask_sample("lug 1-11 a new page 3") == "Sorry: the last page is 2"
+  expect ask_sample("lug 1-8 l new") == "Pairs: mala/manya luma/nyuma"
+  expect ask_sample("lug 1 m new") == "Words: maama amata"
+}
+
+test "a lesson that adds nothing is told after the other refusals, and before the last page" {
+  expect ask_sample(each("lug 1-8 k new", "lug 1-8 k new page 5"))
+    == "Sorry: the last lesson adds nothing with that sound"
+  expect ask_sample("lug 1-9 r new")
+    == "Sorry: nothing with that sound can be read yet. Name all lessons covered, as in 1-8"
+  expect ask("lug 1-4 ny new") fails :untaught_sound
+  expect ask_sample("lug 1-8 new") == "Sorry: that language has no such sound"
+}
+
+fn ask_with_typed_new(request: Str) -> Text {
+  file = """
+    units: a m l o
+    typed new: m
+    lesson 1: a m
+    lesson 2: l
+    lesson 3: l
+    sight 3: lo
+    words: ma mala
+    sentence: Ma lo.
+    sentence: Ma lo.
+    sentence: Ma mala.
+    """
+  answer(Map.of_pairs([("x", language_file.parse(file))]), request)
+}
+
+test "a sight word makes a sentence new, and a unit that's taught again doesn't" {
+  expect ask_with_typed_new("x 1-3 m new") == "Sentence: Ma lo."
+  expect ask_with_typed_new("x 3,1 m new") == "Words: mala\nSentence: Ma mala.\nMore"
+}
+
+test "a sound may be typed like an option or a number" {
+  expect ask_with_typed_new("x 1-2 new") == "Words: ma mala\nSentence: Ma mala."
+  expect ask_with_typed_new("x 1-2 new new") == "Words: mala\nSentence: Ma mala."
+
+  sound = each("new", "page", "3")
+  plain = parse_request("x 1 - 2 {sound}") else panic("that's a request")
+  expect parse_request("x 1 - 2 {sound} page 3")
+    == Request { ..plain, options: Options { page: 3 } }
+  expect parse_request("x 1 - 2 {sound} {each("new page 3", "page 3 new")}")
+    == Request { ..plain, options: Options { page: 3, only_new: true } }
+
+  // This could also be lesson 1, the sound -3 and an option.
+  expect parse_request("x 1 -3 new") == parse_request("x 1-3 new")
 }

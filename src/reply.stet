@@ -22,6 +22,7 @@ pub type Refusal =
   | unknown_lesson
   | untaught_sound
   | nothing_readable
+  | nothing_new
   | past_last_page(Size)  // has the number of the last page
 
 // No message repeats any of the request, so a forged one can't choose what its victim is sent.
@@ -34,6 +35,7 @@ fn Refusal.message(self) -> Text {
     :untaught_sound => "those lessons don't teach that sound. Name all lessons covered, as in 1-8"
     :nothing_readable =>
       "nothing with that sound can be read yet. Name all lessons covered, as in 1-8"
+    :nothing_new => "the last lesson adds nothing with that sound"
     :past_last_page(last) => "the last page is {last}"
   }
 }

@@ -4,7 +4,8 @@ import ./pages
 
 fn reply_for(lines: Str) -> Text {
   language = language_file.parse("units: a e i o u m ŋ\nlesson 1: a e i o u m ŋ\n{lines}")
-  chosen = exercise.choose(language, [LessonRange { first: 1, last: 1 }], "m", pages.needed_for(1))
+  topic = exercise.Topic { covered: [LessonRange { first: 1, last: 1 }], sound: "m" }
+  chosen = exercise.choose(language, topic, pages.needed_for(1))
   of_page(pages.split(chosen, 1)[0])
 }
 
