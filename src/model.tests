@@ -1,11 +1,11 @@
 // Tests whole replies against a slow model of SPEC.md and NOTES.md, on generated languages. The
 // model shares no code with the server.
 import random
-import ./courses { Course, Spoken }
+import ./courses { Course, Saying, Spoken }
 import ./language_file
 import ./protocol
 
-data Class { course: read Course, covered: List<Int>, sound: Text }
+data Class { course: read Course, covered: List<Int>, sound: Text, only_new: Bool }
 
 fn Class.knows(self, sound: Str) -> Bool {
   @course.lesson_of.get(sound) is some(number) and @covered.has(number)
@@ -21,6 +21,16 @@ fn Class.reads(self, word: Spoken) -> Bool {
 }
 
 fn Class.practises(self, word: Spoken) -> Bool { word.sounds.has(@sound) and @sounds_out(word) }
+
+fn Class.qualifies(self, sentence: Saying) -> Bool {
+  sentence.words.all(word => @reads(word)) and sentence.words.any(word => @practises(word))
+}
+
+// With new, a thing mustn't qualify once the highest lesson is left out.
+fn Class.keeps(self, qualifies: fn(Class) -> Bool) -> Bool {
+  covered = @covered.filter(number => number != @covered.max())
+  qualifies(self) and not (@only_new and qualifies(Class { ..self, covered }))
+}
 
 fn word_list(course: Course) -> List<Spoken> {
   var words = List<Spoken>()
@@ -49,7 +59,8 @@ fn Class.pairs(self, words: [Spoken], contrasting: Bool) -> List<Text> {
     for gap, sound in word.sounds {
       if (sound == @sound) != contrasting { continue }
       for other in if contrasting { words } else { words[at + 1..] } {
-        if match_around(word, other, gap) and other.sounds[gap] != @sound and @sounds_out(other) {
+        if not match_around(word, other, gap) or other.sounds[gap] == @sound { continue }
+        if @keeps(class => class.practises(word) and class.sounds_out(other)) {
           first =
             words.find_where(each => match_around(word, each, gap)) else panic("it matches itself")
           by_family.get_or_insert((first, gap), []).push("{word.shown}/{other.shown}")
@@ -84,6 +95,9 @@ type Case =
   | repeated_sentence
   | later_page
   | past_last_page
+  | nothing_new
+  | old_word_in_new_pair
+  | new_by_sight
 
 fn all_pages(
   take words: List<Text>,
@@ -127,18 +141,29 @@ fn Class.expected_reply(self, page: Int, edit reached: Set<Case>) -> Text {
 
   listed = word_list(@course)
   practice = listed.filter(word => @practises(word))
-  qualifying = @course.sentences.filter(
-    each => each.words.all(word => @reads(word)) and each.words.any(word => @practises(word))
-  )
+  qualifying = @course.sentences.filter(each => @qualifies(each))
   if practice.is_empty() and qualifying.is_empty() {
     reached.add(:nothing_readable)
     return "Sorry: nothing with that sound can be read yet. {advice}"
   }
 
-  ranked = qualifying.sorted_by(each => -each.words.count(word => @practises(word)))
+  words = practice.filter(word => @keeps(class => class.practises(word))).map(word => word.shown)
+  kept = qualifying.filter(each => @keeps(class => class.qualifies(each)))
+  ranked = kept.sorted_by(each => -each.words.count(word => @practises(word)))
   best = ranked.first()
   contrasting = @pairs(listed, contrasting: true)
   sharing = @pairs(listed, contrasting: false)
+  pairs = contrasting + sharing
+  if words.is_empty() and pairs.is_empty() and kept.is_empty() {
+    reached.add(:nothing_new)
+    return "Sorry: the last lesson adds nothing with that sound"
+  }
+
+  if pairs.any(pair => not words.has(pair.cut('/').0)) { reached.add(:old_word_in_new_pair) }
+  if kept.any(each => not each.words.any(word => @keeps(class => class.sounds_out(word)))) {
+    reached.add(:new_by_sight)
+  }
+
   if @course.script.groups.has(@sound) { reached.add(:group) }
   if practice.first() is some(word) and word.written.has('|') { reached.add(:bar) }
   if best is some(sent) and not sent.words.all(word => @sounds_out(word)) {
@@ -150,8 +175,7 @@ fn Class.expected_reply(self, page: Int, edit reached: Set<Case>) -> Text {
   var sentences = List<Text>()
   for each in ranked { sentences.push_unique(each.shown) }
   if sentences.size < ranked.size { reached.add(:repeated_sentence) }
-  pages =
-    all_pages(practice.map(word => word.shown), contrasting + sharing, sentences, edit reached)
+  pages = all_pages(words, pairs, sentences, edit reached)
   if page > pages.size {
     reached.add(:past_last_page)
     return "Sorry: the last page is {pages.size}"
@@ -166,6 +190,7 @@ const lesson_lists: List<(Str, List<Int>)> = [
   ("2-4", [2, 3, 4]),
   ("4, 1-2", [1, 2, 4]),
   ("1-3,2", [1, 2, 3]),
+  ("4,1-4", [1, 2, 3, 4]),
   ("3", [3]),
 ]
 
@@ -192,7 +217,9 @@ fn compare_replies(seed: Int) -> Set<Case> {
       request = request.upper_ascii().replace("'", "’").replace("é", "e\u{301}")
     }
 
-    Class { course, covered, sound }.compare_pages(languages, request, edit reached)
+    class = Class { course, covered, sound, only_new: false }
+    class.compare_pages(languages, request, edit reached)
+    Class { ..class, only_new: true }.compare_pages(languages, "{request} new", edit reached)
   }
 
   reached
