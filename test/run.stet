@@ -11,7 +11,7 @@ const letters = "abcdefghijklmnopqrstuvwxyz"
 // that sound has to look at everything.
 fn largest_language() -> Text {
   units = letters.char_list().map(letter => "{letter}").join(" ")
-  var file = "units: é {units}\nlesson 1: é {units}\nwords:", count = 0
+  var file = "units: é {units}\nlesson 1: é {units}\nlesson 2:\nwords:", count = 0
   while file.size < (1 << 20) - 16 {
     file.add(" ")
     for place in [26 * 26 * 26, 26 * 26, 26, 1] { file.push(letters[count / place % 26]) }
@@ -20,6 +20,15 @@ fn largest_language() -> Text {
 
   file.add(" ééé")
   file + " ".repeat((1 << 20) - file.size)
+}
+
+// All the words are one family, which has over a billion pairs. Only the last word is new in
+// lesson 2.
+fn largest_family() -> Text {
+  codes = List.filled_by(42_000, n => 0x20000 + n) + List.filled_by(20_000, n => 0x4e00 + n)
+  units = codes.map(code => "{Char.of(u32(code)) else panic("each is a Chinese character")}")
+  "units: a m {units.join(" ")}\nlesson 1: a {units.join(" ")}\nlesson 2: m\n"
+    + "words: a{units.join(" a")} am"
 }
 
 fn receive(socket: net.Socket) -> Text {
@@ -72,7 +81,26 @@ fn check_largest_sizes(port: net.Port) {
     "big 1 b",
     "Words: aaab aaba aabb aabc aabd aabe\nPairs: baaa/aaaa abaa/aaaa aaba/aaaa\nMore",
   )
+  check_many_phones(port, "big 1 b page 100", "Sorry: the last page is 99")
+  check_many_phones(
+    port,
+    "big 1-2 b new page 99",
+    "Sorry: the last lesson adds nothing with that sound",
+  )
 
+  if exec.stop(server, :term, 10s) is not :exited(0) { panic("the server didn't stop cleanly") }
+}
+
+fn check_largest_family(port: net.Port) {
+  io.save("languages/big.txt", largest_family())
+  server = start_server(port)
+  if not is_listening(server) { panic("the server didn't start") }
+
+  check_many_phones(
+    port,
+    "big 1-2 a new page 99",
+    "Pairs: a\u{20126}/am a\u{20127}/am a\u{20128}/am",
+  )
   if exec.stop(server, :term, 10s) is not :exited(0) { panic("the server didn't stop cleanly") }
 }
 
@@ -106,6 +134,7 @@ fn main() {
   port = settings.port("PORT") else panic("PORT isn't set")
   io.make_folders("languages")
   check_largest_sizes(port)
+  check_largest_family(port)
   check_larger_file_is_refused(port)
   check_each_address_has_its_own_limit(port)
 }
