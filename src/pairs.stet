@@ -158,6 +158,54 @@ fn Search.may_have_pairs(self, family: Family) -> Bool {
     and family.members.any(at => @is_new(@words[at]))
 }
 
+// The pair of the words at these two positions, if they make one of this kind.
+spec fn Search.pair_at(self, at: Size, other: Size, gap: Size, kind: Kind) -> [Pair] {
+  word = @words.get(at) else return []
+  partner = @words.get(other) else return []
+  is_wanted = @can_lead(word, gap, kind)
+    and @can_follow(partner, gap)
+    and not (@earlier.can_sound_out(word) and @earlier.can_sound_out(partner))
+    and differ_only_at(word, partner, gap)
+  if is_wanted { [Pair { word, partner }] } else { [] }
+}
+
+spec fn Search.led_by(self, at: Size, others: [Size], gap: Size, kind: Kind) -> [Pair] {
+  others.flat_map(other => @pair_at(at, other, gap, kind))
+}
+
+spec fn Search.offers(self, family: Family, kind: Kind, share: Share) -> [Pair] {
+  all = family.members.flat_map(at => @led_by(at, family.members, family.gap, kind))
+  if share is :first { all.first_items(1) } else { all }
+}
+
+spec fn Search.round(self, families: [Family], kind: Kind, share: Share) -> [Pair] {
+  families.flat_map(family => @offers(family, kind, share))
+}
+
+// Adds each of the offers in turn, unless those two words already make a pair.
+spec fn extended(chosen: [Pair], offers: [Pair]) -> [Pair] {
+  claim chosen.is_prefix_of(result)
+
+  last = offers.last() else return chosen
+  before = extended(chosen, offers[..offers.size - 1])
+  if has_pair(before, last.word, last.partner) { before } else { before + [last] }
+}
+
+// All the pairs, however many are asked for.
+pub spec fn in_order(
+  families: [Family],
+  words: [Word],
+  class: Class,
+  earlier: Class,
+  sound: Unit,
+) -> [Pair] {
+  search = Search { words, class, earlier, sound }
+  first = extended([], search.round(families, :contrasting, :first))
+  contrasting = extended(first, search.round(families, :contrasting, :all))
+  next = extended(contrasting, search.round(families, :sharing, :first))
+  extended(next, search.round(families, :sharing, :all))
+}
+
 // Adds those of the family's pairs that haven't been chosen yet, until there are `most` in all.
 fn Search.add_pairs(
   self,
@@ -167,15 +215,46 @@ fn Search.add_pairs(
   share: Share,
   most: Size,
 ) {
-  leaders = family.members.filter(at => @can_lead(@words[at], family.gap, kind))
-  if leaders.is_empty() { return }
+  proved require chosen.size <= most
+  claim chosen == extended(old chosen, @offers(family, kind, share)).first_items(most)
+
+  if not family.members.any(at => @can_lead(@words[at], family.gap, kind)) { return }
   partners = family.members.filter(at => @can_follow(@words[at], family.gap))
 
   // Trying every old word against every other would take too long in a large family.
   new_partners = partners.filter(at => not @earlier.can_sound_out(@words[at]))
-  for at in leaders {
+  spec all = @offers(family, kind, :all)
+  spec var seen = List<Pair>()
+  for done, at in family.members {
+    invariant seen
+      == family.members[..done].flat_map(each => @led_by(each, family.members, family.gap, kind))
+    invariant chosen == extended(old chosen, seen) and chosen.size <= most
+    invariant share is :all or seen.is_empty()
+
     word = @words[at]
-    for other in if @earlier.can_sound_out(word) { new_partners[..] } else { partners[..] } {
+    if not @can_lead(word, family.gap, kind) { continue }
+    others = if @earlier.can_sound_out(word) { new_partners[..] } else { partners[..] }
+    prove @led_by(at, others, family.gap, kind)
+        == @led_by(at, family.members, family.gap, kind) by {
+      no_partner_is_missed(self, at, family, kind)
+    }
+
+    spec before = seen
+    prove (before + @led_by(at, others, family.gap, kind)).is_prefix_of(all) by {
+      comes_next(family.members, done, each => @led_by(each, family.members, family.gap, kind))
+    }
+
+    for tried, other in others {
+      invariant seen == before + @led_by(at, others[..tried], family.gap, kind)
+      invariant chosen == extended(old chosen, seen) and chosen.size <= most
+      invariant share is :all or seen.is_empty()
+
+      prove (seen + @pair_at(at, other, family.gap, kind)).is_prefix_of(all) by {
+        comes_next(others, tried, each => @pair_at(at, each, family.gap, kind))
+      }
+
+      proof more_offers_only_add(old chosen, seen, @offers(family, kind, share))
+      spec seen = seen + @pair_at(at, other, family.gap, kind)
       if chosen.size >= most { return }
       partner = @words[other]
       if not are_a_pair(word, partner, family.gap) { continue }
@@ -193,7 +272,14 @@ fn Search.add_round(
   share: Share,
   most: Size,
 ) {
-  for family in families {
+  proved require chosen.size <= most
+  claim chosen == extended(old chosen, @round(families, kind, share)).first_items(most)
+
+  for done, family in families {
+    invariant chosen
+      == extended(old chosen, @round(families[..done], kind, share)).first_items(most)
+
+    proof next_in_round(self, old chosen, families, done, kind, share, most)
     if chosen.size >= most { return }
     @add_pairs(edit chosen, family, kind, share, most)
   }
@@ -211,6 +297,7 @@ pub fn choose(
   most: Size,
 ) -> List<Pair> {
   proved require have_every_pair(families, words)
+  claim result == in_order(families, words, class, earlier, sound).first_items(most)
   claim every pair in result { pair.suits(words, class, earlier, sound) }
   claim result.size <= most and are_distinct(result)
 
@@ -231,8 +318,20 @@ pub fn choose(
   }
 
   search = Search { words, class, earlier, sound }
+  proof none_is_missed(search, families)
+  proof rounds_may_stop_short(search, families, most)
   var chosen = List<Pair>(), useful = List<read Family>()
-  for family in families {
+  for done, family in families {
+    invariant chosen
+      == extended([], search.round(families[..done], :contrasting, :first)).first_items(most)
+    invariant every kind: Kind {
+      every share: Share {
+        search.round(useful, kind, share) == search.round(families[..done], kind, share)
+      }
+    }
+
+    proof next_in_round(search, [], families, done, :contrasting, :first, most)
+    proof skipped_family_offers_nothing(search, family)
     if chosen.size >= most { return chosen }
     if not search.may_have_pairs(family) { continue }
     useful.push(family)
