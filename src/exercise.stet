@@ -1,5 +1,7 @@
 // Chooses an exercise for a class.
-import ./language { Language }
+part proofs/exercise
+
+import ./language { Language, has_no_repeats }
 import ./lessons { Class, LessonRange, is_taught, is_taught_by_sight }
 import ./pairs { Pair, differ_by_one_sound }
 import ./sentence { Sentence }
@@ -54,17 +56,17 @@ pub spec fn is_possible(language: Language, covered: [LessonRange], sound: Unit)
     or any sentence in language.sentences { qualifies(sentence, language, covered, sound) }
 }
 
-spec fn Topic.wants_word(self, language: Language, word: Word) -> Bool {
+pub spec fn Topic.wants_word(self, language: Language, word: Word) -> Bool {
   is_practice(word, language, @covered, @sound)
     and not is_practice(word, language, @earlier, @sound)
 }
 
-spec fn Topic.wants_pair(self, language: Language, pair: Pair) -> Bool {
+pub spec fn Topic.wants_pair(self, language: Language, pair: Pair) -> Bool {
   is_practice_pair(pair, language, @covered, @sound)
     and not is_practice_pair(pair, language, @earlier, @sound)
 }
 
-spec fn Topic.wants_sentence(self, language: Language, sentence: Sentence) -> Bool {
+pub spec fn Topic.wants_sentence(self, language: Language, sentence: Sentence) -> Bool {
   qualifies(sentence, language, @covered, @sound)
     and not qualifies(sentence, language, @earlier, @sound)
 }
@@ -166,8 +168,26 @@ fn practice_in(sentence: Sentence, class: Class, sound: Unit) -> Size {
 // The positions of the sentences that suit, those with the most practice first, and then the
 // earliest.
 fn rank_sentences(sentences: [Sentence], class: Class, earlier: Class, sound: Unit) -> List<Size> {
+  claim every at in result { at < sentences.size }
+  claim every at, sentence in sentences {
+    result.has(at) == is_new_sentence(sentence, class, earlier, sound)
+  }
+
+  claim result.all_distinct(at => at)
+
   var ranked = List<(Size, Size)>()
   for at, sentence in sentences {
+    invariant every each in ranked {
+      each.0 < at and is_new_sentence(sentences[each.0], class, earlier, sound)
+    }
+
+    invariant ranked.all_distinct(each => each.0)
+    invariant every done in 0..at {
+      if is_new_sentence(sentences[done], class, earlier, sound) {
+        any each in ranked { each.0 == done }
+      }
+    }
+
     if is_new_sentence(sentence, class, earlier, sound) {
       ranked.push((at, practice_in(sentence, class, sound)))
     }
@@ -184,6 +204,11 @@ fn choose_sentences(
   sound: Unit,
   most: Size,
 ) -> List<Sentence> {
+  claim result
+    == rank_sentences(sentences, class, earlier, sound)
+      .filter_map(at => sentences.get(at))
+      .first_items(most)
+  claim if sentences.all_distinct(each => each.text) { result.all_distinct(each => each.text) }
   claim every chosen in result {
     sentences.has(chosen) and is_new_sentence(chosen, class, earlier, sound)
   }
@@ -195,6 +220,26 @@ fn choose_sentences(
   }
 
   rank_sentences(sentences, class, earlier, sound).first_items(most).map(at => sentences[at])
+}
+
+// A topic's three lists, in full.
+pub spec fn Topic.words(self, language: Language) -> [Word] {
+  language.words.filter(word => @wants_word(language, word))
+}
+
+pub spec fn Topic.pairs(self, language: Language) -> [Pair] {
+  opaque
+  class = Class.after(language.lessons, @covered)
+  earlier = Class.after(language.lessons, @earlier)
+  pairs.in_order(language.families, language.words, class, earlier, @sound)
+}
+
+pub spec fn Topic.sentences(self, language: Language) -> [Sentence] {
+  opaque
+  class = Class.after(language.lessons, @covered)
+  earlier = Class.after(language.lessons, @earlier)
+  rank_sentences(language.sentences, class, earlier, @sound)
+    .filter_map(at => language.sentences.get(at))
 }
 
 pub data UntaughtSound {}
@@ -209,11 +254,14 @@ pub fn choose(language: Language, topic: Topic, most: Counts) -> Exercise {
     }
   }
 
-  // They're the first such words of the language's list, or all of them.
+  // Each list begins the same way, however much of it is asked for.
   claim if succeeds {
-    result.words
-      == language.words.filter(word => topic.wants_word(language, word)).first_items(most.words)
+    result.words == topic.words(language).first_items(most.words)
+      and result.pairs == topic.pairs(language).first_items(most.pairs)
+      and result.sentences == topic.sentences(language).first_items(most.sentences)
   }
+
+  claim if succeeds { has_no_repeats(result.words, result.sentences) }
 
   // If there's such a word, the exercise has one.
   claim if succeeds and most.words > 0 and result.words.is_empty() {
@@ -260,9 +308,7 @@ pub fn choose(language: Language, topic: Topic, most: Counts) -> Exercise {
   if not class.units.has(topic.sound) { fail UntaughtSound {} }
   earlier = Class.after(language.lessons, topic.earlier)
 
-  // The class can practise just the words that the lessons allow.
-  prove language.words.filter(word => is_new_word(word, class, earlier, topic.sound))
-    == language.words.filter(word => topic.wants_word(language, word))
+  proof topic_is_followed(language, topic, class, earlier)
   Exercise {
     words: choose_words(language.words, class, earlier, topic.sound, most.words),
     pairs: pairs.choose(language.families, language.words, class, earlier, topic.sound, most.pairs),

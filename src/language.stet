@@ -36,6 +36,7 @@ pub fn Language.new(
   proved require has_no_repeats(words, sentences)
 
   words.sort_by_int(word => word.units.size)
+  proof permutation_distinct(words, old words, word => word.units)
   families = pairs.find_families(words)
   Language { alphabet, lessons, words, families, sentences }
 }

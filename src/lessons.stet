@@ -24,7 +24,7 @@ pub fn parse_ranges(text: Str) -> List<LessonRange>? {
   ranges
 }
 
-spec fn names(ranges: [LessonRange], number: Int) -> Bool {
+pub spec fn names(ranges: [LessonRange], number: Int) -> Bool {
   any range in ranges { range.first <= number <= range.last }
 }
 

@@ -1,5 +1,9 @@
 // Shares an exercise out among pages, each of which is one reply.
-import ./exercise { Counts, Exercise }
+part proofs/pages
+
+import ./exercise { Counts, Exercise, Topic }
+import ./language { Language }
+import ./pairs
 import ./reply { Page }
 
 pub const max_pages = 99
@@ -20,8 +24,114 @@ pub fn needed_for(count: PageCount) -> Counts {
   }
 }
 
+spec fn page_from(rest: Exercise, number: Int) -> Page {
+  exercise = Exercise {
+    words: rest.words.first_items(6),
+    pairs: rest.pairs.first_items(3),
+    sentences: rest.sentences.first_items(1),
+  }
+
+  is_last = number >= 99
+    or (exercise == rest and reply.text_of(Page { exercise, has_more: false }).size <= 256)
+  reply.fitted(Page { exercise, has_more: not is_last })
+}
+
+spec fn left_after(rest: Exercise, sent: Exercise) -> Exercise {
+  Exercise {
+    words: rest.words[min(sent.words.size, rest.words.size)..],
+    pairs: rest.pairs[min(sent.pairs.size, rest.pairs.size)..],
+    sentences: rest.sentences[min(sent.sentences.size, rest.sentences.size)..],
+  }
+}
+
+// The page with this number, and all that follow it.
+pub spec fn pages_from(rest: Exercise, number: Int) -> [Page] {
+  decreases 99 - number
+  claim 1 <= result.size <= max(100 - number, 1)
+
+  page = page_from(rest, number)
+  if not page.has_more { return [page] }
+  [page] + pages_from(left_after(rest, page.exercise), number + 1)
+}
+
+// An Exercise couldn't hold every pair of any language, so this stops a page beyond the last.
+spec fn within_reach(language: Language, topic: Topic) -> Exercise {
+  Exercise {
+    words: topic.words(language).first_items(600),
+    pairs: topic.pairs(language).first_items(300),
+    sentences: topic.sentences(language).first_items(100),
+  }
+}
+
+// A topic's pages, whichever of them is asked for.
+pub spec fn all_for(language: Language, topic: Topic) -> [Page] {
+  pages_from(within_reach(language, topic), 1)
+}
+
+pub spec fn are_well_formed(pages: [Page]) -> Bool {
+  every at, page in pages {
+    page.has_more == (at < pages.size - 1)
+      and not page.exercise.is_empty()
+      and reply.text_of(page).size <= 256
+  }
+}
+
+// What a teacher has, once she has asked for each page until there's no More.
+pub proof fn everything_is_sent_once(language: Language, topic: Topic) {
+  require exercise.choose(language, topic, Counts {
+    words: 600,
+    pairs: 300,
+    sentences: 100,
+  }) returns _
+
+  require topic.wants_anything(language)
+
+  spec pages = all_for(language, topic)
+  spec words = pages.flat_map(page => page.exercise.words)
+  spec sent_pairs = pages.flat_map(page => page.exercise.pairs)
+  spec sentences = pages.flat_map(page => page.exercise.sentences)
+  claim 1 <= pages.size <= 99 and are_well_formed(pages)
+
+  // Only what qualifies is sent.
+  claim every word in words { topic.wants_word(language, word) }
+  claim every pair in sent_pairs { topic.wants_pair(language, pair) }
+  claim every each in sentences { topic.wants_sentence(language, each) }
+
+  // Nothing is skipped, and nothing comes twice.
+  claim words.is_prefix_of(topic.words(language)) and words.all_distinct(word => word.units)
+  claim sent_pairs.is_prefix_of(topic.pairs(language)) and pairs.are_distinct(sent_pairs)
+  claim sentences.is_prefix_of(topic.sentences(language))
+    and sentences.all_distinct(each => each.text)
+
+  // Only page 99 can leave anything unsent.
+  claim if pages.size < 99 {
+    every word in language.words {
+      if topic.wants_word(language, word) { words.has(word) }
+    }
+      and every pair: pairs.Pair {
+        if topic.wants_pair(language, pair) { pairs.has_pair(sent_pairs, pair.word, pair.partner) }
+      }
+      and every each in language.sentences {
+        if topic.wants_sentence(language, each) { sentences.has(each) }
+      }
+  }
+
+  all = within_reach(language, topic)
+  prove exercise.choose(language, topic, Counts {
+    words: 600,
+    pairs: 300,
+    sentences: 100,
+  }) returns chosen and chosen == all
+
+  prove not all.is_empty()
+  nothing_is_lost(all, 1)
+  each_is_well_formed(all, 1)
+}
+
 // `rest` is all that the earlier pages didn't send.
 fn next_page(rest: Exercise, number: PageCount) -> Page {
+  claim result == page_from(rest, number)
+
   var page = Page { exercise: rest.first(per_page), has_more: false }
   holds_the_rest = page.exercise.counts() == rest.counts() and page.fits()
   page.has_more = number < max_pages and not holds_the_rest
@@ -30,8 +140,12 @@ fn next_page(rest: Exercise, number: PageCount) -> Page {
 
 // Returns the first `count` pages, or all of them if there are fewer.
 pub fn split(take rest: Exercise, count: PageCount) -> List<Page> {
+  claim result == pages_from(old rest, 1).first_items(count)
+
   var pages = List<Page>()
   while pages.size < count {
+    invariant pages + pages_from(rest, pages.size + 1) == pages_from(old rest, 1)
+
     page = next_page(rest, pages.size + 1)
     has_more = page.has_more
     rest.remove_first(page.exercise.counts())

@@ -65,13 +65,17 @@ fn parse_request(line: Str) -> Request? {
 }
 
 fn Request.topic(self, sound: Unit) -> Topic {
+  // The claims about a reply take its topic from here, so they'd share any mistake.
+  claim result.covered == @covered and result.sound == sound
+  claim every number: Int {
+    lessons.names(result.earlier, number)
+      == (@options.only_new
+        and lessons.names(@covered, number)
+        and any range in @covered { number < range.last })
+  }
+
   earlier = if @options.only_new { lessons.without_last(@covered) } else { [] }
   Topic { covered: @covered, sound, earlier }
-}
-
-// All the pages, whichever one is asked for.
-spec fn pages_for(language: Language, topic: Topic) -> [Page] fails UntaughtSound {
-  pages.split(exercise.choose(language, topic, pages.needed_for(99)), 99)
 }
 
 spec fn is_page(text: Str, all: [Page], number: PageNumber) -> Bool {
@@ -94,20 +98,25 @@ fn write_page(language: Language, topic: Topic, number: PageNumber) -> Text fail
     fails :nothing_readable
   } else if not topic.wants_anything(language) {
     fails :nothing_new
+  } else if pages.all_for(language, topic).get(number - 1) is some(asked) {
+    succeeds and result == reply.text_of(asked)
   } else {
-    pages_for(language, topic) returns all
-      and if number <= all.size {
-        succeeds and result == reply.text_of(all[number - 1])
-      } else {
-        fails :past_last_page(last) and last == all.size
-      }
+    fails :past_last_page(last) and last == pages.all_for(language, topic).size
   }
 
-  claim if succeeds { can_be_read(result, language, topic.covered) }
+  claim if succeeds {
+    can_be_read(result, language, topic.covered) and result.size <= 256
+  }
 
   count = min(number, pages.max_pages)
   chosen = exercise.choose(language, topic, pages.needed_for(count)) catch UntaughtSound(_) {
     fail :untaught_sound
+  }
+
+  prove chosen.is_empty() != topic.wants_anything(language)
+  prove if not chosen.is_empty() { exercise.is_possible(language, topic.covered, topic.sound) }
+  prove if topic.earlier.is_empty() and chosen.is_empty() {
+    not exercise.is_possible(language, topic.covered, topic.sound)
   }
 
   if chosen.is_empty() {
@@ -116,7 +125,11 @@ fn write_page(language: Language, topic: Topic, number: PageNumber) -> Text fail
     fail if is_all_old { :nothing_new } else { :nothing_readable }
   }
 
+  prove chosen.can_be_read(language, topic.covered)
+  proof pages.needs_no_more(language, topic, chosen, count)
+  proof pages.each_can_be_read(chosen, 1, language, topic)
   so_far = pages.split(chosen, count)
+  prove so_far == pages.all_for(language, topic).first_items(count)
   page = so_far.get(number - 1) else fail :past_last_page(so_far.size)
   reply.of_page(page)
 }
@@ -153,8 +166,7 @@ spec fn answers(text: Str, request: Request, languages: Languages) -> Bool {
   } else if not request.topic(sound).wants_anything(language) {
     refuses(text, :nothing_new)
   } else {
-    pages_for(language, request.topic(sound)) returns all
-      and is_page(text, all, request.options.page)
+    is_page(text, pages.all_for(language, request.topic(sound)), request.options.page)
   }
 }
 

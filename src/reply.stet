@@ -61,12 +61,28 @@ pub spec fn text_of(page: Page) -> [u8] {
 }
 
 // Only whole words and pairs are left out, never the first of either, and none if they all fit.
-pub spec fn is_fitted(sent: Page, full: Page) -> Bool {
+spec fn is_fitted(sent: Page, full: Page) -> Bool {
   sent.exercise.words == full.exercise.words.first_items(max(sent.exercise.words.size, 1))
     and sent.exercise.pairs == full.exercise.pairs.first_items(max(sent.exercise.pairs.size, 1))
     and sent.exercise.sentences == full.exercise.sentences
     and sent.has_more == full.has_more
     and (sent == full or text_of(full).size > 256)
+}
+
+pub spec fn fitted(page: Page) -> Page {
+  decreases page.exercise.words.size + page.exercise.pairs.size
+  claim is_fitted(result, page)
+  claim if page.exercise.sentences.size <= 1 { text_of(result).size <= 256 }
+
+  Exercise { words, pairs, .. } = page.exercise
+  if text_of(page).size <= 256 or (words.size <= 1 and pairs.size <= 1) { return page }
+  exercise = if words.size > pairs.size {
+    Exercise { ..page.exercise, words: words[..words.size - 1] }
+  } else {
+    Exercise { ..page.exercise, pairs: pairs[..pairs.size - 1] }
+  }
+
+  fitted(Page { ..page, exercise })
 }
 
 // A line with no items is left out.
@@ -100,9 +116,10 @@ pub fn Page.fits(self) -> Bool { of_page(self).size <= max_bytes }
 pub fn fit(take page: Page) -> Page {
   proved require page.exercise.sentences.size <= 1
   claim text_of(result).size <= max_bytes
-  claim is_fitted(result, old page)
+  claim result == fitted(old page)
 
   while not page.fits() {
+    invariant fitted(page) == fitted(old page)
     decreases page.exercise.words.size + page.exercise.pairs.size
 
     if page.exercise.words.size > page.exercise.pairs.size {

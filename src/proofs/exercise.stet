@@ -1,0 +1,55 @@
+// Why a Class can practise just what its lessons allow.
+part of exercise
+
+spec fn has_covered(class: Class, language: Language, covered: [LessonRange]) -> Bool {
+  every unit: Unit {
+    class.units.has(unit) == is_taught(unit, language.lessons, covered)
+  }
+    and every word: spelling.Spelling {
+      class.sight_words.has(word) == is_taught_by_sight(word, language.lessons, covered)
+    }
+}
+
+proof fn lessons_are_followed(
+  class: Class,
+  language: Language,
+  covered: [LessonRange],
+  sound: Unit,
+) {
+  require has_covered(class, language, covered)
+  claim every word: Word {
+    class.can_sound_out(word) == uses_taught_units(word, language, covered)
+  }
+
+  claim every each: Sentence {
+    suits(each, class, sound) == qualifies(each, language, covered, sound)
+  }
+
+  prove every word: Word {
+    class.can_sound_out(word) == uses_taught_units(word, language, covered)
+  }
+
+  prove every word: Word { class.can_read(word) == is_readable(word, language, covered) }
+}
+
+proof fn topic_is_followed(language: Language, topic: Topic, class: Class, earlier: Class) {
+  require has_covered(class, language, topic.covered)
+    and has_covered(earlier, language, topic.earlier)
+  claim language.words.filter(word => is_new_word(word, class, earlier, topic.sound))
+    == topic.words(language)
+  claim every pair: Pair {
+    pair.suits(language.words, class, earlier, topic.sound) == topic.wants_pair(language, pair)
+  }
+
+  claim every each in language.sentences {
+    is_new_sentence(each, class, earlier, topic.sound) == topic.wants_sentence(language, each)
+  }
+
+  lessons_are_followed(class, language, topic.covered, topic.sound)
+  lessons_are_followed(earlier, language, topic.earlier, topic.sound)
+  filter_same(
+    language.words,
+    word => is_new_word(word, class, earlier, topic.sound),
+    word => topic.wants_word(language, word),
+  )
+}
