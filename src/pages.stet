@@ -54,12 +54,14 @@ pub spec fn pages_from(rest: Exercise, number: Int) -> [Page] {
   [page] + pages_from(left_after(rest, page.exercise), number + 1)
 }
 
-// An Exercise couldn't hold every pair of any language, so this stops a page beyond the last.
+// A language may have more pairs than an Exercise can hold, so the claims stop at 100 full pages.
+const reach = Counts { words: 600, pairs: 300, sentences: 100 }
+
 spec fn within_reach(language: Language, topic: Topic) -> Exercise {
   Exercise {
-    words: topic.words(language).first_items(600),
-    pairs: topic.pairs(language).first_items(300),
-    sentences: topic.sentences(language).first_items(100),
+    words: topic.words(language).first_items(reach.words),
+    pairs: topic.pairs(language).first_items(reach.pairs),
+    sentences: topic.sentences(language).first_items(reach.sentences),
   }
 }
 
@@ -68,7 +70,7 @@ pub spec fn all_for(language: Language, topic: Topic) -> [Page] {
   pages_from(within_reach(language, topic), 1)
 }
 
-pub spec fn are_well_formed(pages: [Page]) -> Bool {
+spec fn are_well_formed(pages: [Page]) -> Bool {
   every at, page in pages {
     page.has_more == (at < pages.size - 1)
       and not page.exercise.is_empty()
@@ -78,11 +80,7 @@ pub spec fn are_well_formed(pages: [Page]) -> Bool {
 
 // What a teacher has, once she has asked for each page until there's no More.
 pub proof fn everything_is_sent_once(language: Language, topic: Topic) {
-  require exercise.choose(language, topic, Counts {
-    words: 600,
-    pairs: 300,
-    sentences: 100,
-  }) returns _
+  require exercise.choose(language, topic, reach) returns _
 
   require topic.wants_anything(language)
 
@@ -117,13 +115,8 @@ pub proof fn everything_is_sent_once(language: Language, topic: Topic) {
   }
 
   all = within_reach(language, topic)
-  prove exercise.choose(language, topic, Counts {
-    words: 600,
-    pairs: 300,
-    sentences: 100,
-  }) returns chosen and chosen == all
+  prove exercise.choose(language, topic, reach) returns chosen and chosen == all
 
-  prove not all.is_empty()
   nothing_is_lost(all, 1)
   each_is_well_formed(all, 1)
 }

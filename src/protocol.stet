@@ -114,22 +114,15 @@ fn write_page(language: Language, topic: Topic, number: PageNumber) -> Text fail
   }
 
   prove chosen.is_empty() != topic.wants_anything(language)
-  prove if not chosen.is_empty() { exercise.is_possible(language, topic.covered, topic.sound) }
-  prove if topic.earlier.is_empty() and chosen.is_empty() {
-    not exercise.is_possible(language, topic.covered, topic.sound)
-  }
-
   if chosen.is_empty() {
     is_all_old =
       not topic.earlier.is_empty() and exercise.has_practice(language, topic.covered, topic.sound)
     fail if is_all_old { :nothing_new } else { :nothing_readable }
   }
 
-  prove chosen.can_be_read(language, topic.covered)
   proof pages.needs_no_more(language, topic, chosen, count)
   proof pages.each_can_be_read(chosen, 1, language, topic)
   so_far = pages.split(chosen, count)
-  prove so_far == pages.all_for(language, topic).first_items(count)
   page = so_far.get(number - 1) else fail :past_last_page(so_far.size)
   reply.of_page(page)
 }

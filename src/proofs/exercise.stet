@@ -47,9 +47,4 @@ proof fn topic_is_followed(language: Language, topic: Topic, class: Class, earli
 
   lessons_are_followed(class, language, topic.covered, topic.sound)
   lessons_are_followed(earlier, language, topic.earlier, topic.sound)
-  filter_same(
-    language.words,
-    word => is_new_word(word, class, earlier, topic.sound),
-    word => topic.wants_word(language, word),
-  )
 }

@@ -23,7 +23,6 @@ proof fn each_is_well_formed(rest: Exercise, number: Int) {
   claim are_well_formed(pages_from(rest, number))
 
   page = page_from(rest, number)
-  takes_the_start(rest, number)
   if page.has_more {
     each_is_well_formed(left_after(rest, page.exercise), number + 1)
   }
@@ -65,6 +64,7 @@ pub proof fn each_can_be_read(rest: Exercise, number: Int, language: Language, t
   }
 }
 
+// Pages can't tell where a list ends, so long as it has more than they could hold.
 proof fn ends_of_lists_are_unseen(few: Exercise, all: Exercise, number: Int, count: Size) {
   require begins(few, all)
   require few.words.size == all.words.size or few.words.size > 6 * count
@@ -90,6 +90,7 @@ proof fn ends_of_lists_are_unseen(few: Exercise, all: Exercise, number: Int, cou
   }
 }
 
+// A request only chooses enough for its own page, and gets the same page as if it had chosen all.
 pub proof fn needs_no_more(language: Language, topic: Topic, chosen: Exercise, count: PageCount) {
   require chosen.words == topic.words(language).first_items(needed_for(count).words)
   require chosen.pairs == topic.pairs(language).first_items(needed_for(count).pairs)

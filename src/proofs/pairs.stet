@@ -1,4 +1,4 @@
-// Why no pair is missed.
+// Why no pair is missed or repeated, and why a search that stops early finds the same first pairs.
 part of pairs
 
 spec fn pattern_of(word: Word, gap: Int) -> [u8] {
@@ -50,20 +50,11 @@ proof fn extends_in_parts(chosen: [Pair], a: [Pair], b: [Pair]) {
 proof fn more_offers_only_add(chosen: [Pair], few: [Pair], many: [Pair]) {
   require few.is_prefix_of(many)
   claim extended(chosen, few).is_prefix_of(extended(chosen, many))
-
-  extends_in_parts(chosen, few, many[few.size..])
 }
 
 proof fn comes_next<T: Exact>(items: [T], at: Size, offers: fn(T) -> [Pair]) {
   require at < items.size
   claim (items[..at].flat_map(offers) + offers(items[at])).is_prefix_of(items.flat_map(offers))
-
-  flat_map_join(items[..at + 1], items[at + 1..], offers)
-}
-
-proof fn may_stop_short(chosen: [Pair], offers: [Pair], most: Size) {
-  claim extended(chosen.first_items(most), offers).first_items(most)
-    == extended(chosen, offers).first_items(most)
 }
 
 proof fn next_in_round(
@@ -84,10 +75,8 @@ proof fn next_in_round(
   claim so_far.is_prefix_of(extended(chosen, search.round(families, kind, share)))
 
   seen = search.round(families[..at], kind, share)
-  comes_next(families, at, family => search.offers(family, kind, share))
   more_offers_only_add(chosen, seen, search.round(families, kind, share))
   extends_in_parts(chosen, seen, search.offers(families[at], kind, share))
-  may_stop_short(so_far, search.offers(families[at], kind, share), most)
 }
 
 proof fn rounds_may_stop_short(search: Search, families: [Family], most: Size) {
@@ -98,12 +87,6 @@ proof fn rounds_may_stop_short(search: Search, families: [Family], most: Size) {
   claim extended(third.first_items(most), search.round(families, :sharing, :all)).first_items(most)
     == all.first_items(most)
   claim first.is_prefix_of(all)
-
-  contrasting = extended(first, search.round(families, :contrasting, :all))
-  next = extended(contrasting, search.round(families, :sharing, :first))
-  may_stop_short(first, search.round(families, :contrasting, :all), most)
-  may_stop_short(contrasting, search.round(families, :sharing, :first), most)
-  may_stop_short(next, search.round(families, :sharing, :all), most)
 }
 
 proof fn no_partner_is_missed(search: Search, at: Size, family: Family, kind: Kind) {
@@ -186,11 +169,7 @@ proof fn offers_suit(search: Search, families: [Family], kind: Kind, share: Shar
     } by {
       has_each_part(family.members, other => search.pair_at(at, other, family.gap, kind))
     }
-
-    has_each_part(family.members, at => search.led_by(at, family.members, family.gap, kind))
   }
-
-  has_each_part(families, family => search.offers(family, kind, share))
 }
 
 proof fn is_in_round(
