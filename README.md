@@ -28,8 +28,23 @@ of the request are ignored.
 
 The reply is one datagram of up to 256 bytes. It has up to six words with the sound, up to three
 pairs that differ by one sound, and a sentence if one qualifies. If there's no exercise, it begins
-with `Sorry:` and says why. If no reply comes, ask again. One address may make 120 requests a
-minute, so raise `--per-minute` if many teachers share one, as behind an SMS gateway.
+with `Sorry:` and says why.
+
+| Send | To get |
+|-|-|
+| `lug 1-11 a` | the first page of practice for `a` |
+| `lug 1-11 a page 2` | the next words, pairs and sentence |
+| `lug 1-11 a new` | only what lesson 11, the highest that you named, adds |
+| `lug 1-11 a new page 2` | the next page of that |
+
+**If a reply ends with `More`, send the same request again with `page 2` after it,** then with
+`page 3` in its place, and so on until there's no `More`. Send the whole request each time, since the
+server doesn't remember what you've had. There are 99 pages at most. `page` and `new` may come in
+either order, and in any capitals. A pair is new if either of its words is, and a new sight word is
+enough to make a sentence new.
+
+If no reply comes, ask again. One address may make 120 requests a minute, so raise `--per-minute` if
+many teachers share one, as behind an SMS gateway.
 
 Teachers don't prove who they are. Someone who forges a teacher's address can have replies sent to
 her that she didn't ask for, which costs her data, and can use up her requests for the minute, so
@@ -72,9 +87,13 @@ handed to the socket. They cover calls that return, and don't rule out a panic.
 
 Proved, for any language and any lessons:
 - **The reply.** It goes once to whoever asked, unless the rate limit refuses, and is never over 256
-  bytes. It's the exercise for the request's language, lessons and sound, or the refusal that
-  applies. If the lessons exist and teach the sound, and a word or a sentence qualifies, it isn't a
-  refusal. No other datagram is sent.
+  bytes. It's the page that was asked for, or the refusal that applies. If the lessons exist and
+  teach the sound, something qualifies and the page isn't past the last, it isn't a refusal. No other
+  datagram is sent.
+- **Pages.** Every page is cut from the same three lists, whichever is asked for. Taken in turn, the
+  pages skip nothing and repeat nothing, and unless there are 99 of them they have every word, pair
+  and sentence that qualifies. No page is empty, and all but the last end with `More`.
+- **`new`.** It keeps just what qualifies with the named lessons, and wouldn't without the highest.
 - **Readable words.** Each word that's sent, alone or in a pair, is in the language's list and uses
   only units from the covered lessons. Each word of the sentence uses only those units too, or is a
   sight word from those lessons.
@@ -83,17 +102,16 @@ Proved, for any language and any lessons:
   a longer unit that holds it, such as `nny`. The same goes with the accents left off both the group
   and the word's units, so `á` and `a` are never enough for an unbarred `áa` where `aa` is listed.
 - **Practice.** Each practice word has the sound, as do the first word of a pair and some word of the
-  sentence. Six words are chosen, or all that qualify if there are fewer. If a word qualifies, one is
-  sent, and so is a sentence.
-- **Pairs.** Their words differ by exactly one unit, which isn't an apostrophe or a hyphen. Three
-  different pairs are chosen, or all of them if there are fewer. One that has the sound in both words
-  and differs elsewhere is only chosen after all those that differ in the sound itself.
+  sentence. Before it's fitted, a page has the next six words, three pairs and sentence, or all that
+  are left if there are fewer.
+- **Pairs.** Their words differ by exactly one unit, which isn't an apostrophe or a hyphen. One that
+  has the sound in both words and differs elsewhere comes after all that differ in the sound itself.
 - **Whole words.** A word's text is what it was read from, without the bars. A sentence's text has
   each word that it was read from, whole and in order, and a reply has the whole text of all that's
   in it. Fitting only leaves out whole words and pairs, and none if they all fit. It keeps the first
   word, the first pair and the sentence.
 
-The same request gives the same exercise while the files are unchanged: the compiler checks that a
+The same request gives the same page while the files are unchanged: the compiler checks that a
 reply is worked out from nothing but the request and the loaded languages.
 
 Checked as a file is loaded, in a way that no code can skip:
@@ -109,13 +127,12 @@ Only tested:
 - Which capitals, accents and apostrophes count as the same, how accents are left off, and which marks
   are letters or punctuation. The proofs and the checks above take those from the top of
   src/spelling.stet, and from `sentence.is_punctuation`.
-- Which words, sentence and pairs of a kind are preferred, and how much is left out of a reply that's
-  too long.
+- The order of the words, of the sentences, and of the pairs of a kind.
 - That each datagram is taken from the socket whole, and how the rate limit counts.
 
 src/spelling_model.tests and src/model.tests compare splits and whole replies with separate models,
 on generated languages that have overlapping groups, bars, capitals, accents, apostrophes, typed
-forms and replies that have to be fitted.
+forms and replies that have to be fitted. Each page is compared, with and without `new`.
 
 ## Layout
 | In src/ | |
@@ -123,5 +140,5 @@ forms and replies that have to be fitted.
 | main, protocol, reply | the socket, reading a request, and writing a reply that fits |
 | loading, language_file, language | the educators' files |
 | spelling, sentence, lessons | splitting words and sentences, and what a class knows |
-| exercise, pairs | choosing what to send |
-| proofs/pairs | the lemmas that show that no pair is missed |
+| exercise, pairs, pages | choosing what to send, and sharing it out among pages |
+| proofs/ | the lemmas that show that nothing is missed or sent twice |
