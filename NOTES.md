@@ -16,10 +16,16 @@ None.
 6. The same request gives the same page, whatever was asked before.
 7. If I ask for each page until there's no `More`, I get every word, pair and sentence that qualifies
    exactly once, as far as 99 pages reach. Nothing is lost to make a page fit, and no page is empty.
+8. A star is never on a word that my class can sound out.
+9. With its stars taken out, a sentence is exactly the educator's text, without her bars and with
+   single spaces.
 
 ## Other rules
 - Practice words and pairs come from `words:` lines, and can always be sounded out. Sight words only
   help a sentence to qualify, and the sound has to be in one of its words that can be sounded out.
+- In a sentence, a `*` comes straight after each word with a unit that the named lessons don't teach.
+  With `new`, the highest lesson counts too.
+- Stars count toward a reply's 256 bytes, and not toward a sentence's 128.
 - A sight word is spelled in the language's units like any other, though they needn't be taught.
 - Words with the fewest units come first, and then the file's order decides. A repeat is dropped.
 - Pairs that differ in the sound itself come before pairs that have it in both words. Adding or
@@ -30,7 +36,8 @@ None.
 - Sentences with the most words that practise the sound come first, and then the file's order decides.
   One that would be sent as the very same text as an earlier one is dropped.
 - A page that's too long loses its last word or pair, from the longer list, and a pair in a tie. What
-  it loses begins the next page.
+  it loses begins the next page. It always keeps its first word and its sentence, with every star. If
+  the stars leave no room for even one pair, the pairs wait for a page that has room.
 - A page is the last if all that's left fits on it without `More`. Page 99 keeps no room for `More`.
 - A page's number may have any number of digits, and zeros in front.
 - `new` leaves out the highest lesson that was named, however often and wherever it was named. If the
