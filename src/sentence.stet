@@ -1,6 +1,7 @@
-// Reads a sentence. Its text is put together from the words that were read, so that a child is
-// shown no letter that wasn't checked.
+// Reads a sentence, and stars it for a class. Its text is put together from the words that were
+// read, so that a child is shown no letter that wasn't checked.
 import unicode
+import ./lessons { Class }
 import ./spelling { Alphabet, SpellingError, Word }
 
 // A reply has room for a word, a pair and a sentence, each at its longest.
@@ -42,6 +43,7 @@ spec fn Token.is_all_of(self, written: [u8]) -> Bool {
 pub type Sentence {
   pub readonly text: SentenceText,
   pub readonly words: List<Word>,
+  word_ends: List<Size>,  // where each word ends in `text`
   tokens: ProofOnly<List<Token>>,
 }
   // The text is the words, whole and in order, with only spaces and punctuation around them.
@@ -85,12 +87,34 @@ pub fn Sentence.read(alphabet: Alphabet, written: Str) -> Sentence fails Sentenc
 
   // The words are moved out, since requests were measured to be slower over copies of them.
   spec all_tokens = tokens
-  var words = List<Word>()
+  var words = List<Word>(), word_ends = List<Size>(), position = 0
   words.reserve(tokens.size)
+  word_ends.reserve(tokens.size)
   for token in take tokens {
-    if take token.word is some(word) { words.push(word) }
+    position += token.opening.size
+    if take token.word is some(word) {
+      position += word.text.size
+      word_ends.push(position)
+      words.push(word)
+    }
+
+    position += token.closing.size + " ".size
   }
 
   if words.is_empty() { fail :no_words }
-  Sentence { text, words, tokens: proof_only(all_tokens) }
+  Sentence { text, words, word_ends, tokens: proof_only(all_tokens) }
+}
+
+// A sentence as one class is sent it.
+pub type Starred { pub readonly sentence: Sentence, pub readonly text: Text }
+
+// Puts a star after each word that the class can't sound out.
+pub fn Sentence.starred_for(self, class: Class) -> Starred {
+  // Going backward, a star moves none of the words that are still to be looked at.
+  var text: Text = @text
+  for at, word in reverse @words {
+    if not class.can_sound_out(word) { text.insert(@word_ends[at], "*") }
+  }
+
+  Starred { sentence: self, text }
 }
