@@ -5,7 +5,13 @@ import ./spelling_model { Glyph, Letter, Script, Style, possible_groups, shown, 
 const lesson_count = 4
 
 pub data Spoken { written: Text, shown: Text, sounds: List<Text> }
-pub data Saying { written: Text = "", shown: Text = "", words: List<Spoken> = [] }
+
+pub data Saying {
+  written: Text = "",
+  shown: Text = "",
+  words: List<Spoken> = [],
+  marks: List<(Text, Text)> = [],  // before and after each word
+}
 
 pub data Course {
   script: Script,
@@ -63,6 +69,7 @@ fn make_sentence(edit rng: Rng, words: [Spoken]) -> Saying {
     saying.shown = longer
     saying.written.add("  {opening}{word.written}{closing}")
     saying.words.push(word)
+    saying.marks.push((opening, closing))
   }
 
   saying

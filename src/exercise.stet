@@ -1,13 +1,13 @@
 // Chooses an exercise for a class.
 part proofs/exercise
 
-import ./language { Language, has_no_repeats }
+import ./language { Language }
 import ./lessons { Class, LessonRange, is_taught, is_taught_by_sight }
 import ./pairs { Pair, differ_by_one_sound }
-import ./sentence { Sentence }
+import ./sentence { Sentence, Starred }
 import ./spelling { Run, Unit, Word, bare }
 
-pub data Exercise { words: List<Word>, pairs: List<Pair>, sentences: List<Sentence> }
+pub data Exercise { words: List<Word>, pairs: List<Pair>, sentences: List<Starred> }
 
 pub data Counts { words: Size, pairs: Size, sentences: Size }
 
@@ -82,9 +82,9 @@ pub spec fn Exercise.can_be_read(self, language: Language, covered: [LessonRange
   every word in @words + @pairs.map(pair => pair.word) + @pairs.map(pair => pair.partner) {
     language.words.has(word) and is_readable(word, language, covered)
   }
-    and every sentence in @sentences {
-      language.sentences.has(sentence)
-        and every word in sentence.words { is_readable(word, language, covered) }
+    and every sent in @sentences {
+      language.sentences.has(sent.sentence)
+        and every word in sent.sentence.words { is_readable(word, language, covered) }
     }
 }
 
@@ -203,23 +203,31 @@ fn choose_sentences(
   earlier: Class,
   sound: Unit,
   most: Size,
-) -> List<Sentence> {
+) -> List<Starred> {
   claim result
     == rank_sentences(sentences, class, earlier, sound)
       .filter_map(at => sentences.get(at))
+      .map(each => each.starred_for(class))
       .first_items(most)
-  claim if sentences.all_distinct(each => each.text) { result.all_distinct(each => each.text) }
+  claim if sentences.all_distinct(each => each.text) {
+    result.all_distinct(each => each.sentence.text)
+  }
+
   claim every chosen in result {
-    sentences.has(chosen) and is_new_sentence(chosen, class, earlier, sound)
+    sentences.has(chosen.sentence) and is_new_sentence(chosen.sentence, class, earlier, sound)
   }
 
   claim if result.size < most {
     every sentence in sentences {
-      if is_new_sentence(sentence, class, earlier, sound) { result.has(sentence) }
+      if is_new_sentence(sentence, class, earlier, sound) {
+        any chosen in result { chosen.sentence == sentence }
+      }
     }
   }
 
-  rank_sentences(sentences, class, earlier, sound).first_items(most).map(at => sentences[at])
+  rank_sentences(sentences, class, earlier, sound)
+    .first_items(most)
+    .map(at => sentences[at].starred_for(class))
 }
 
 // A topic's three lists, in full.
@@ -234,12 +242,13 @@ pub spec fn Topic.pairs(self, language: Language) -> [Pair] {
   pairs.in_order(language.families, language.words, class, earlier, @sound)
 }
 
-pub spec fn Topic.sentences(self, language: Language) -> [Sentence] {
+pub spec fn Topic.sentences(self, language: Language) -> [Starred] {
   opaque
   class = Class.after(language.lessons, @covered)
   earlier = Class.after(language.lessons, @earlier)
   rank_sentences(language.sentences, class, earlier, @sound)
     .filter_map(at => language.sentences.get(at))
+    .map(each => each.starred_for(class))
 }
 
 pub data UntaughtSound {}
@@ -261,7 +270,10 @@ pub fn choose(language: Language, topic: Topic, most: Counts) -> Exercise {
       and result.sentences == topic.sentences(language).first_items(most.sentences)
   }
 
-  claim if succeeds { has_no_repeats(result.words, result.sentences) }
+  claim if succeeds {
+    result.words.all_distinct(word => word.units)
+      and result.sentences.all_distinct(sent => sent.sentence.text)
+  }
 
   // If there's such a word, the exercise has one.
   claim if succeeds and most.words > 0 and result.words.is_empty() {
@@ -294,13 +306,15 @@ pub fn choose(language: Language, topic: Topic, most: Counts) -> Exercise {
   // Each sentence qualifies, and one that does is only left out if there are enough others.
   claim if succeeds {
     every sent in result.sentences {
-      language.sentences.has(sent) and topic.wants_sentence(language, sent)
+      language.sentences.has(sent.sentence) and topic.wants_sentence(language, sent.sentence)
     }
   }
 
   claim if succeeds and result.sentences.size < most.sentences {
     every other in language.sentences {
-      if topic.wants_sentence(language, other) { result.sentences.has(other) }
+      if topic.wants_sentence(language, other) {
+        any sent in result.sentences { sent.sentence == other }
+      }
     }
   }
 

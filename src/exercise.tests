@@ -70,7 +70,7 @@ test "sentences are in order of practice, and then in the file's order" {
 
 test "a sight word counts only once its own lesson is covered" {
   expect sentence_for("1-2,5-6", "t") is none
-  expect sentence_for("1-3", "t") == "Maama ne taata."
+  expect sentence_for("1-3", "t") == "Maama ne* taata."
 }
 
 test "a sight word doesn't teach its units, and isn't practice for them" {
@@ -80,5 +80,5 @@ test "a sight word doesn't teach its units, and isn't practice for them" {
 
 test "a sight word is matched whole, with or without a capital" {
   file = "units: a e m n\nlesson 1: a m\nsight 1: ne\nsentence: Nene ma.\nsentence: Ne ma."
-  expect sentence_for("1", "m", file) == "Ne ma."
+  expect sentence_for("1", "m", file) == "Ne* ma."
 }

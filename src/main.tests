@@ -183,6 +183,14 @@ test "the server doesn't start on a file where a tone mark hides a group" {
   )
 }
 
+test "the server doesn't start on a file with a star in a sentence" {
+  expect_no_start(
+    [("languages/x.txt", "{samples.with_sight_words}\nsentence: Ma lo*.")],
+    "x.txt:8: 'lo*' has '*', which isn't listed under units\n"
+      + "words: mend the mistakes in x.txt, and start again\n",
+  )
+}
+
 test "the server doesn't start unless teachers can name each language" {
   expect_no_start(
     [("languages/.lug.txt", "")],

@@ -26,6 +26,17 @@ fn Class.qualifies(self, sentence: Saying) -> Bool {
   sentence.words.all(word => @reads(word)) and sentence.words.any(word => @practises(word))
 }
 
+fn Class.starred(self, sentence: Saying) -> Text {
+  var parts = List<Text>()
+  for at, word in sentence.words {
+    (opening, closing) = sentence.marks[at]
+    star = if @reads(word) and not @sounds_out(word) { "*" } else { "" }
+    parts.push("{opening}{word.shown}{star}{closing}")
+  }
+
+  parts.join(" ")
+}
+
 // With new, a thing mustn't qualify once the highest lesson is left out.
 fn Class.keeps(self, qualifies: fn(Class) -> Bool) -> Bool {
   covered = @covered.filter(number => number != @covered.max())
@@ -173,7 +184,7 @@ fn Class.expected_reply(self, page: Int, edit reached: Set<Case>) -> Text {
   if 1 <= contrasting.size <= 2 and not sharing.is_empty() { reached.add(:both_kinds_of_pair) }
 
   var sentences = List<Text>()
-  for each in ranked { sentences.push_unique(each.shown) }
+  for each in ranked { sentences.push_unique(@starred(each)) }
   if sentences.size < ranked.size { reached.add(:repeated_sentence) }
   pages = all_pages(words, pairs, sentences, edit reached)
   if page > pages.size {

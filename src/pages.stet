@@ -93,13 +93,13 @@ pub proof fn everything_is_sent_once(language: Language, topic: Topic) {
   // Only what qualifies is sent.
   claim every word in words { topic.wants_word(language, word) }
   claim every pair in sent_pairs { topic.wants_pair(language, pair) }
-  claim every each in sentences { topic.wants_sentence(language, each) }
+  claim every each in sentences { topic.wants_sentence(language, each.sentence) }
 
   // Nothing is skipped, and nothing comes twice.
   claim words.is_prefix_of(topic.words(language)) and words.all_distinct(word => word.units)
   claim sent_pairs.is_prefix_of(topic.pairs(language)) and pairs.are_distinct(sent_pairs)
   claim sentences.is_prefix_of(topic.sentences(language))
-    and sentences.all_distinct(each => each.text)
+    and sentences.all_distinct(each => each.sentence.text)
 
   // Only page 99 can leave anything unsent.
   claim if pages.size < 99 {
@@ -110,7 +110,9 @@ pub proof fn everything_is_sent_once(language: Language, topic: Topic) {
         if topic.wants_pair(language, pair) { pairs.has_pair(sent_pairs, pair.word, pair.partner) }
       }
       and every each in language.sentences {
-        if topic.wants_sentence(language, each) { sentences.has(each) }
+        if topic.wants_sentence(language, each) {
+          any sent in sentences { sent.sentence == each }
+        }
       }
   }
 

@@ -200,7 +200,7 @@ test "a request with punctuation is refused for the true reason" {
 }
 
 test "each page has what no earlier one sent" {
-  expect ask_sample("lug 1-3 m page 3") == "Sentence: Maama ne taata."
+  expect ask_sample("lug 1-3 m page 3") == "Sentence: Maama ne* taata."
   expect ask_sample(each("lug 1-3 m", "lug 1-3 m page 1"))
     == "Words: maama tema lima mala luma tuma\nPairs: tema/tuma lima/luma luma/tuma\n"
       + "Sentence: Maama alima.\nMore"
@@ -295,7 +295,7 @@ fn ask_with_typed_new(request: Str) -> Text {
 }
 
 test "a sight word makes a sentence new, and a unit that's taught again doesn't" {
-  expect ask_with_typed_new("x 1-3 m new") == "Sentence: Ma lo."
+  expect ask_with_typed_new("x 1-3 m new") == "Sentence: Ma lo*."
   expect ask_with_typed_new("x 3,1 m new") == "Words: mala\nSentence: Ma mala.\nMore"
 }
 
@@ -312,4 +312,25 @@ test "a sound may be typed like an option or a number" {
 
   // This could also be lesson 1, the sound -3 and an option.
   expect parse_request("x 1 -3 new") == parse_request("x 1-3 new")
+}
+
+test "a word that's read only by sight has a star, with or without new" {
+  expect ask_sample("lug 1-2 t") == "Words: taata tema amata emiti\nSentence: Maama ne* taata."
+  expect ask_sample("lug 1-2 t new") == "Words: tema emiti\nSentence: Maama ne* taata."
+  expect ask_sample(each("lug 1-4 k page 2", "lug 1-4 k new page 2")) == "Sentence: Kato ali wa*?"
+}
+
+test "a sight word loses its star once the named lessons teach all of its units" {
+  expect ask_sample("lug 1-2,5 t") == "Words: taata tema amata emiti\nSentence: Maama ne taata."
+  expect ask_sample("lug 1-2,6 t")
+    == "Words: taata tema yita amata emiti\nSentence: Maama ne* taata."
+  expect ask_sample("lug 1-6 k page 4") == "Sentence: Kato ali wa?"
+}
+
+test "all the named lessons decide the stars, the highest too" {
+  languages: Languages = Map.of_pairs([("x", language_file.parse(samples.with_sight_words))])
+  expect answer(languages, each("x 1 m", "x 1-2 m", "x 1 m new"))
+    == `Sentence: "Lo*, ma (lo*)… LO*!"`
+  expect answer(languages, "x 1-3 m") == `Sentence: "Lo, ma (lo)… LO!"` + "\nMore"
+  expect answer(languages, "x 1-3 m new") == "Sentence: Mola lo."
 }

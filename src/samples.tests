@@ -15,6 +15,17 @@ pub const luganda = """
   sentence: Taata atema ennyama.
   """
 
+// Both sight words come in lesson 1, and lo can't be sounded out until lesson 3.
+pub const with_sight_words = """
+  units: a m l o
+  lesson 1: a m
+  sight 1: lo ma
+  lesson 2: l
+  lesson 3: o
+  sentence: "Lo, ma (lo)… LO!"
+  sentence: Mola lo.
+  """
+
 pub const shipped_luganda: [u8] = embed "../languages/lug.txt"
 
 // What README.md shows for lug 1-8 ny.
