@@ -45,3 +45,33 @@ test "page 99 keeps no room for More, whatever is left" {
   expect sent[98] == "Words: {words[294..298].join(" ")}\nSentence: {sentences[98]}"
   expect sent[98].size == 256
 }
+
+// The class knows n only by sight.
+fn pages_with_stars(lines: Str) -> List<Text> { pages_for("units: n\nsight 1: n\n{lines}") }
+
+test "a star counts toward the limit" {
+  start = "ma ".repeat(33)
+  expect pages_with_stars("words: {long_a} {long_e}\nsentence: {start}n")
+    == ["Words: {long_a}\nPairs: {long_a}/{long_e}\nSentence: {start}n*\nMore", "Words: {long_e}"]
+}
+
+test "the first pair waits for the next page only if the stars leave no room for it" {
+  start = "ma ".repeat(42)
+  pair = "Pairs: {long_a}/{long_e}"
+  sent = pages_with_stars("words: {long_a} {long_e}\nsentence: {start}n")
+  expect sent == ["Words: {long_a}\n{pair}\nSentence: {start}n*\nMore", "Words: {long_e}"]
+  expect sent[0].size == 256
+  expect pages_with_stars("words: {long_a} {long_e}\nsentence: {start}n.")
+    == ["Words: {long_a}\nSentence: {start}n*.\nMore", "Words: {long_e}\n{pair}"]
+}
+
+test "sentences with the most stars are sent whole, and a pair waits until there's room" {
+  lines = ["m.", "m!", "m?"].map(last => "sentence: {"n ".repeat(63)}{last}")
+  start = "Sentence: " + "n* ".repeat(63)
+  expect pages_with_stars("words: {long_a} {long_e}\n{lines.join("\n")}") == [
+    "Words: {long_a}\n{start}m.\nMore",
+    "Words: {long_e}\n{start}m!\nMore",
+    "{start}m?\nMore",
+    "Pairs: {long_a}/{long_e}",
+  ]
+}

@@ -60,10 +60,19 @@ pub spec fn text_of(page: Page) -> [u8] {
   (words + pairs + sentence).join("\n") + if page.has_more { "\nMore".bytes } else { [] }
 }
 
-// Only whole words and pairs are left out, never the first of either, and none if they all fit.
+spec fn has_room_for_a_pair(page: Page) -> Bool {
+  Exercise { words, pairs, sentences } = page.exercise
+  exercise = Exercise { words: words.first_items(1), pairs: pairs.first_items(1), sentences }
+  text_of(Page { ..page, exercise }).size <= 256
+}
+
+// Only whole words and pairs are left out, and none if they all fit. The first word always stays,
+// and so does the first pair if it fits beside that word and the sentence.
 spec fn is_fitted(sent: Page, full: Page) -> Bool {
   sent.exercise.words == full.exercise.words.first_items(max(sent.exercise.words.size, 1))
-    and sent.exercise.pairs == full.exercise.pairs.first_items(max(sent.exercise.pairs.size, 1))
+    and sent.exercise.pairs == full.exercise.pairs.first_items(sent.exercise.pairs.size)
+    and (sent.exercise.pairs.is_empty() == full.exercise.pairs.is_empty()
+      or not has_room_for_a_pair(full))
     and sent.exercise.sentences == full.exercise.sentences
     and sent.has_more == full.has_more
     and (sent == full or text_of(full).size > 256)
@@ -75,7 +84,7 @@ pub spec fn fitted(page: Page) -> Page {
   claim if page.exercise.sentences.size <= 1 { text_of(result).size <= 256 }
 
   Exercise { words, pairs, .. } = page.exercise
-  if text_of(page).size <= 256 or (words.size <= 1 and pairs.size <= 1) { return page }
+  if text_of(page).size <= 256 or (words.size <= 1 and pairs.is_empty()) { return page }
   exercise = if words.size > pairs.size {
     Exercise { ..page.exercise, words: words[..words.size - 1] }
   } else {
@@ -95,9 +104,13 @@ fn add_line(edit text: Text, label: Label, items: [Text]) {
 
 pub fn of_page(page: Page) -> Text {
   claim result == text_of(page)
+
+  // A word and a sentence always fit, and only stars can take the room for a pair.
   claim if page.exercise.words.size <= 1
       and page.exercise.pairs.size <= 1
-      and page.exercise.sentences.size <= 1 {
+      and page.exercise.sentences.size <= 1
+      and (page.exercise.pairs.is_empty()
+        or every sent in page.exercise.sentences { sent.text.size <= 128 }) {
     result.size <= max_bytes
   }
 

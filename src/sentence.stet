@@ -4,10 +4,14 @@ import unicode
 import ./lessons { Class }
 import ./spelling { Alphabet, SpellingError, Word }
 
-// A reply has room for a word, a pair and a sentence, each at its longest.
+// A reply has room for a word, a pair and a sentence, each at its longest, if there are no stars.
 const max_sentence_bytes = 128
 
 pub type SentenceText = Text where it.size <= max_sentence_bytes
+
+// Words have spaces between them, so there's at most one for every two bytes. With this many stars,
+// a reply still has room for a word.
+const max_stars = max_sentence_bytes / 2
 
 // Anything else in a sentence, such as a digit, has to be read, and so is held to be part of a
 // word.
@@ -107,6 +111,7 @@ pub fn Sentence.read(alphabet: Alphabet, written: Str) -> Sentence fails Sentenc
 
 // A sentence as one class is sent it.
 pub type Starred { pub readonly sentence: Sentence, pub readonly text: Text }
+  claim @text.size <= @sentence.text.size + max_stars
 
 // Puts a star after each word that the class can't sound out.
 pub fn Sentence.starred_for(self, class: Class) -> Starred {

@@ -8,7 +8,7 @@ pub type Unit = Text
 
 pub type Spelling = List<Unit>
 
-// A reply has room for a word, a pair and a sentence, each at its longest.
+// A reply has room for a word, a pair and a sentence, each at its longest, if there are no stars.
 pub const max_word_bytes = 32
 
 pub type WordText = Text where it.size <= max_word_bytes
