@@ -31,6 +31,24 @@ fn largest_family() -> Text {
     + "words: a{units.join(" a")} am"
 }
 
+// Each sentence is as long as it can be, and all but its last word are n or y.
+fn sentence_of_sight_words(number: Int) -> Text {
+  number.to_radix(2, 63).replace("0", "n ").replace("1", "y ") + "m."
+}
+
+const longest_words: List<Text> = ["ma".repeat(16), "ma".repeat(15) + "me"]
+
+fn most_stars() -> Text {
+  var file = "units: a e m n y\nlesson 1: a e m\nsight 1: n y\nwords: {longest_words.join(" ")}"
+  var count = 0
+  while file.size < (1 << 20) - 140 {
+    file.add("\nsentence: {sentence_of_sight_words(count)}")
+    count += 1
+  }
+
+  file
+}
+
 fn receive(socket: net.Socket) -> Text {
   var bytes = List<u8>()
   received = tasks.limit_waits(30s, () => Udp.receive(socket, edit bytes, 2000))
@@ -104,6 +122,24 @@ fn check_largest_family(port: net.Port) {
   if exec.stop(server, :term, 10s) is not :exited(0) { panic("the server didn't stop cleanly") }
 }
 
+fn check_most_stars(port: net.Port) {
+  io.save("languages/big.txt", most_stars())
+  server = start_server(port)
+  if not is_listening(server) { panic("the server didn't start") }
+
+  check_many_phones(
+    port,
+    "big 1 m",
+    "Words: {longest_words[0]}\nSentence: {"n* ".repeat(63)}m.\nMore",
+  )
+  check_many_phones(
+    port,
+    "big 1 m page 99",
+    "Sentence: {sentence_of_sight_words(98).replace(" ", "* ")}",
+  )
+  if exec.stop(server, :term, 10s) is not :exited(0) { panic("the server didn't stop cleanly") }
+}
+
 fn check_larger_file_is_refused(port: net.Port) {
   io.save("languages/big.txt", largest_language() + " ")
   server = start_server(port)
@@ -135,6 +171,7 @@ fn main() {
   io.make_folders("languages")
   check_largest_sizes(port)
   check_largest_family(port)
+  check_most_stars(port)
   check_larger_file_is_refused(port)
   check_each_address_has_its_own_limit(port)
 }
