@@ -77,6 +77,15 @@ pub spec fn Topic.wants_anything(self, language: Language) -> Bool {
     or any sentence in language.sentences { @wants_sentence(language, sentence) }
 }
 
+// A word has a star just when the class can read it only by sight.
+spec fn has_right_stars(sent: Starred, language: Language, covered: [LessonRange]) -> Bool {
+  every word in sent.sentence.words {
+    sent.starred_words.has(word)
+      == (is_taught_by_sight(word.units, language.lessons, covered)
+        and not uses_taught_units(word, language, covered))
+  }
+}
+
 // The words have to be the language's own, or nya could pass as a word of n, y and a.
 pub spec fn Exercise.can_be_read(self, language: Language, covered: [LessonRange]) -> Bool {
   every word in @words + @pairs.map(pair => pair.word) + @pairs.map(pair => pair.partner) {
@@ -84,6 +93,7 @@ pub spec fn Exercise.can_be_read(self, language: Language, covered: [LessonRange
   }
     and every sent in @sentences {
       language.sentences.has(sent.sentence)
+        and has_right_stars(sent, language, covered)
         and every word in sent.sentence.words { is_readable(word, language, covered) }
     }
 }
@@ -197,6 +207,11 @@ fn rank_sentences(sentences: [Sentence], class: Class, earlier: Class, sound: Un
   ranked.map(((at, _)) => at)
 }
 
+// Claims star a sentence through this, since a proof can read a call that doesn't return as none.
+fn starred_at(sentences: [Sentence], at: Size, class: Class) -> Starred? {
+  (try sentences.get(at)).starred_for(class)
+}
+
 fn choose_sentences(
   sentences: [Sentence],
   class: Class,
@@ -206,8 +221,7 @@ fn choose_sentences(
 ) -> List<Starred> {
   claim result
     == rank_sentences(sentences, class, earlier, sound)
-      .filter_map(at => sentences.get(at))
-      .map(each => each.starred_for(class))
+      .filter_map(at => starred_at(sentences, at, class))
       .first_items(most)
   claim if sentences.all_distinct(each => each.text) {
     result.all_distinct(each => each.sentence.text)
@@ -215,6 +229,12 @@ fn choose_sentences(
 
   claim every chosen in result {
     sentences.has(chosen.sentence) and is_new_sentence(chosen.sentence, class, earlier, sound)
+  }
+
+  claim every chosen in result {
+    every word in chosen.sentence.words {
+      chosen.starred_words.has(word) != class.can_sound_out(word)
+    }
   }
 
   claim if result.size < most {
@@ -225,9 +245,12 @@ fn choose_sentences(
     }
   }
 
-  rank_sentences(sentences, class, earlier, sound)
-    .first_items(most)
-    .map(at => sentences[at].starred_for(class))
+  ranked = rank_sentences(sentences, class, earlier, sound)
+  best = ranked.first_items(most)
+  starred = best.map(at => sentences[at].starred_for(class))
+  prove every place, at in best { starred_at(sentences, at, class) == starred[place] }
+  proof starred_in_order(sentences, class, ranked, starred)
+  starred
 }
 
 // A topic's three lists, in full.
@@ -247,8 +270,7 @@ pub spec fn Topic.sentences(self, language: Language) -> [Starred] {
   class = Class.after(language.lessons, @covered)
   earlier = Class.after(language.lessons, @earlier)
   rank_sentences(language.sentences, class, earlier, @sound)
-    .filter_map(at => language.sentences.get(at))
-    .map(each => each.starred_for(class))
+    .filter_map(at => starred_at(language.sentences, at, class))
 }
 
 pub data UntaughtSound {}
@@ -318,11 +340,21 @@ pub fn choose(language: Language, topic: Topic, most: Counts) -> Exercise {
     }
   }
 
+  // No child is left to sound out a word that she can't, or told to read whole one that she can.
+  claim if succeeds {
+    every sent in result.sentences {
+      every word in sent.sentence.words {
+        sent.starred_words.has(word) != uses_taught_units(word, language, topic.covered)
+      }
+    }
+  }
+
   class = Class.after(language.lessons, topic.covered)
   if not class.units.has(topic.sound) { fail UntaughtSound {} }
   earlier = Class.after(language.lessons, topic.earlier)
 
   proof topic_is_followed(language, topic, class, earlier)
+  proof lessons_are_followed(class, language, topic.covered, topic.sound)
   Exercise {
     words: choose_words(language.words, class, earlier, topic.sound, most.words),
     pairs: pairs.choose(language.families, language.words, class, earlier, topic.sound, most.pairs),

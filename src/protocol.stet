@@ -174,7 +174,8 @@ pub fn reply_to(languages: Languages, datagram: [u8]) -> Text? uses nothing {
     }
   }
 
-  // However an exercise is chosen, a class is never shown a word that it can't read.
+  // However an exercise is chosen, a class is never shown a word that it can't read, and has
+  // stars on just those that it can't sound out.
   claim if result is some(text) and not any refusal: Refusal { refuses(text, refusal) } {
     typed_line(datagram) is some(typed)
       and parse_request(typed) is some(request)

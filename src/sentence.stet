@@ -1,5 +1,7 @@
 // Reads a sentence, and stars it for a class. Its text is put together from the words that were
 // read, so that a child is shown no letter that wasn't checked.
+part proofs/sentence
+
 import unicode
 import ./lessons { Class }
 import ./spelling { Alphabet, SpellingError, Word }
@@ -35,6 +37,13 @@ spec fn Token.shown(self) -> [u8] {
   @opening.bytes + (if @word is some(word) { word.text.bytes } else { [] }) + @closing.bytes
 }
 
+// The same, with a star straight after its word if that's one of these.
+spec fn Token.starring(self, starred: [Word]) -> [u8] {
+  word = @word else return @shown()
+  if not starred.has(word) { return @shown() }
+  @opening.bytes + word.text.bytes + "*" + @closing.bytes
+}
+
 // The token is all that was written, apart from its bars.
 spec fn Token.is_all_of(self, written: [u8]) -> Bool {
   word = @word else return written == @shown()
@@ -42,6 +51,13 @@ spec fn Token.is_all_of(self, written: [u8]) -> Bool {
     written == @opening.bytes + letters.bytes + @closing.bytes
       and word.text == letters.replace("|", "")
   }
+}
+
+spec fn ends_of_words(tokens: [Token]) -> [Int] {
+  last = tokens.last() else return []
+  earlier = ends_of_words(tokens[..tokens.size - 1])
+  if last.word is none { return earlier }
+  earlier + [tokens.map(token => token.shown()).join(" ").size - last.closing.size]
 }
 
 pub type Sentence {
@@ -53,6 +69,7 @@ pub type Sentence {
   // The text is the words, whole and in order, with only spaces and punctuation around them.
   claim @text == @tokens.map(token => token.shown()).join(" ")
   claim @words == @tokens.filter_map(token => token.word)
+  claim @word_ends == ends_of_words(@tokens)
 
 pub type SentenceError = no_words | too_long | misspelled(Text, SpellingError)
 
@@ -94,7 +111,17 @@ pub fn Sentence.read(alphabet: Alphabet, written: Str) -> Sentence fails Sentenc
   var words = List<Word>(), word_ends = List<Size>(), position = 0
   words.reserve(tokens.size)
   word_ends.reserve(tokens.size)
-  for token in take tokens {
+  for at, token in take tokens {
+    invariant position
+      == if at == 0 {
+        0
+      } else {
+        all_tokens[..at].map(each => each.shown()).join(" ").size + 1
+      }
+
+    invariant word_ends == ends_of_words(all_tokens[..at])
+    invariant words == all_tokens[..at].filter_map(each => each.word)
+
     position += token.opening.size
     if take token.word is some(word) {
       position += word.text.size
@@ -109,17 +136,37 @@ pub fn Sentence.read(alphabet: Alphabet, written: Str) -> Sentence fails Sentenc
   Sentence { text, words, word_ends, tokens: proof_only(all_tokens) }
 }
 
+spec fn without_stars(text: [u8]) -> [u8] { text.filter(byte => byte != '*') }
+
 // A sentence as one class is sent it.
-pub type Starred { pub readonly sentence: Sentence, pub readonly text: Text }
+pub type Starred {
+  pub readonly sentence: Sentence,
+  pub readonly text: Text,
+  pub readonly starred_words: ProofOnly<List<Word>>,
+}
+  claim @text == @sentence.tokens.map(token => token.starring(@starred_words)).join(" ")
+
+  // Nothing but stars is added, and nothing is lost or moved.
+  claim without_stars(@text) == without_stars(@sentence.text)
   claim @text.size <= @sentence.text.size + max_stars
 
 // Puts a star after each word that the class can't sound out.
 pub fn Sentence.starred_for(self, class: Class) -> Starred {
+  claim result.sentence == self
+  claim result.starred_words == @words.filter(word => not class.can_sound_out(word))
+
+  spec starred = @words.filter(word => not class.can_sound_out(word))
+  proof stars_follow_words(@tokens, starred, [])
+  proof only_stars_are_added(@tokens, starred)
+
   // Going backward, a star moves none of the words that are still to be looked at.
   var text: Text = @text
   for at, word in reverse @words {
+    invariant with_stars(text, @words[..at], @word_ends[..at], starred)
+      == with_stars(@text, @words, @word_ends, starred)
+
     if not class.can_sound_out(word) { text.insert(@word_ends[at], "*") }
   }
 
-  Starred { sentence: self, text }
+  Starred { sentence: self, text, starred_words: proof_only(starred) }
 }

@@ -336,6 +336,7 @@ pub type Word {
   // The units are just what a child sees, with no letter added or left out.
   claim @units.join("") == normalize(@text)
   claim @units == @runs.flat_map(run => run.units)
+  claim not @text.is_empty()
 
 pub fn Word.count(self, sound: Unit) -> Size { @units.count(unit => unit == sound) }
 
@@ -372,7 +373,7 @@ pub fn Alphabet.read_word(self, written: Str) -> Word fails SpellingError {
     units.append(pieces)
   }
 
-  if units.is_empty() { fail :no_letters }
+  if text.is_empty() { fail :no_letters }
   if units.join("") != normalize(text) { fail :bar_changes_a_letter }
   Word { text, units, runs: proof_only(runs) }
 }

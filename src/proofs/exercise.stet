@@ -48,3 +48,12 @@ proof fn topic_is_followed(language: Language, topic: Topic, class: Class, earli
   lessons_are_followed(class, language, topic.covered, topic.sound)
   lessons_are_followed(earlier, language, topic.earlier, topic.sound)
 }
+
+// Starring just the first few sentences gives the start of what starring them all would.
+proof fn starred_in_order(sentences: [Sentence], class: Class, ranked: [Size], first: [Starred]) {
+  require first.size <= ranked.size and sentences.size <= 1 << 48
+  require every place, sent in first { starred_at(sentences, ranked[place], class) == sent }
+  claim first.is_prefix_of(ranked.filter_map(at => starred_at(sentences, at, class)))
+
+  if not first.is_empty() { starred_in_order(sentences, class, ranked[1..], first[1..]) }
+}
