@@ -78,7 +78,6 @@ proof fn ends_of_lists_are_unseen(few: Exercise, all: Exercise, number: Int, cou
   prove few.words.first_items(6) == all.words.first_items(6)
   prove few.pairs.first_items(3) == all.pairs.first_items(3)
   prove few.sentences.first_items(1) == all.sentences.first_items(1)
-  prove page == page_from(all, number)
   takes_the_start(few, number)
   if page.has_more {
     ends_of_lists_are_unseen(
