@@ -113,6 +113,13 @@ fn write_page(language: Language, topic: Topic, number: PageNumber) -> Text fail
     fail :untaught_sound
   }
 
+  // The first of any list shows that something qualifies. The proof is slow without these steps.
+  prove if not chosen.words.is_empty() { topic.wants_word(language, chosen.words[0]) }
+  prove if not chosen.pairs.is_empty() { topic.wants_pair(language, chosen.pairs[0]) }
+  prove if not chosen.sentences.is_empty() {
+    topic.wants_sentence(language, chosen.sentences[0].sentence)
+  }
+
   prove chosen.is_empty() != topic.wants_anything(language)
   if chosen.is_empty() {
     is_all_old =
