@@ -30,6 +30,10 @@ The reply is one datagram of up to 256 bytes. It has up to six words with the so
 pairs that differ by one sound, and a sentence if one qualifies. If there's no exercise, it begins
 with `Sorry:` and says why.
 
+**A star marks a word to read whole.** In `Sentence: Maama ne* taata.`, your class knows `ne` only by
+sight, so don't have them sound it out. The star isn't part of the word. It goes away once the
+lessons that you name teach all of the word's sounds. Words without a star can be sounded out.
+
 | Send | To get |
 |-|-|
 | `lug 1-11 a` | the first page of practice for `a` |
@@ -78,8 +82,8 @@ class that knows only `n` and `y` is sent your words with `ny`.
 
 A typed form has letters, apostrophes, hyphens, digits, `*` or `+`. It's only for requests, so in a
 word write `ŋ`, or `ng|'` if it isn't that sound. A `#` begins a comment anywhere in a line, even in
-a sentence. Files are read when the server starts. If one has mistakes, the server lists their lines
-and exits with 2.
+a sentence. Don't put stars on sight words, since the server adds them for each class. Files are read
+when the server starts. If one has mistakes, the server lists their lines and exits with 2.
 
 ## What's proved and what's tested
 The proofs start from a request and a language as they were read, and end at the bytes that are
@@ -97,6 +101,9 @@ Proved, for any language and any lessons:
 - **Readable words.** Each word that's sent, alone or in a pair, is in the language's list and uses
   only units from the covered lessons. Each word of the sentence uses only those units too, or is a
   sight word from those lessons.
+- **Stars.** A star is added straight after a word of the sentence, each time it appears, just when
+  it's a sight word with a unit that the covered lessons don't teach. Nothing else in the sentence
+  changes, and no star is added to the words or the pairs.
 - **Groups.** Every word of a language is split into that language's units, and only a bar parts a
   group or a typed form. So a class only has to sound out an unbarred `ny` if it was taught `ny`, or
   a longer unit that holds it, such as `nny`. The same goes with the accents left off both the group
@@ -109,7 +116,7 @@ Proved, for any language and any lessons:
 - **Whole words.** A word's text is what it was read from, without the bars. A sentence's text has
   each word that it was read from, whole and in order, and a reply has the whole text of all that's
   in it. Fitting only leaves out whole words and pairs, and none if they all fit. It keeps the first
-  word, the first pair and the sentence.
+  word and the sentence. It keeps the first pair too, unless the stars leave no room for it.
 
 The same request gives the same page while the files are unchanged: the compiler checks that a
 reply is worked out from nothing but the request and the loaded languages.
@@ -124,6 +131,7 @@ Checked as a file is loaded, in a way that no code can skip:
 Only tested:
 - Reading a request, and which datagrams get no reply.
 - Reading a file's lines into its units, lessons, words and sentences, and that a good one is accepted.
+- That a file's sentence can't have a star of its own.
 - Which capitals, accents and apostrophes count as the same, how accents are left off, and which marks
   are letters or punctuation. The proofs and the checks above take those from the top of
   src/spelling.stet, and from `sentence.is_punctuation`.
@@ -139,6 +147,6 @@ forms and replies that have to be fitted. Each page is compared, with and withou
 |-|-|
 | main, protocol, reply | the socket, reading a request, and writing a reply that fits |
 | loading, language_file, language | the educators' files |
-| spelling, sentence, lessons | splitting words and sentences, and what a class knows |
+| spelling, sentence, lessons | splitting words and sentences, what a class knows, and the stars |
 | exercise, pairs, pages | choosing what to send, and sharing it out among pages |
-| proofs/ | the lemmas that show that nothing is missed or sent twice |
+| proofs/ | the lemmas that show that nothing is missed or sent twice, and where the stars go |
