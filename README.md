@@ -87,39 +87,39 @@ when the server starts. If one has mistakes, the server lists their lines and ex
 
 ## What's proved and what's tested
 The proofs start from a request and a language as they were read, and end at the bytes that are
-handed to the socket. They cover calls that return, and don't rule out a panic.
+handed to the socket. They don't rule out that the server crashes or stalls before it replies.
+
+A *unit* is a letter or a group that the file lists under `units`, and the proofs know of no other
+groups. A unit or a sight word is *taught* if it's in a lesson that the request names.
 
 Proved, for any language and any lessons:
-- **The reply.** It goes once to whoever asked, unless the rate limit refuses, and is never over 256
-  bytes. It's the page that was asked for, or the refusal that applies. If the lessons exist and
-  teach the sound, something qualifies and the page isn't past the last, it isn't a refusal. No other
+- **The reply.** It's sent once to whoever asked, unless the rate limit refuses, and is never over
+  256 bytes. It's the page that was asked for, or the `Sorry:` that applies. If the lessons exist and
+  teach the sound, something qualifies and the page isn't past the last, it's that page. No other
   datagram is sent.
-- **Pages.** Every page is cut from the same three lists, whichever is asked for. Taken in turn, the
-  pages skip nothing and repeat nothing, and unless there are 99 of them they have every word, pair
-  and sentence that qualifies. No page is empty, and all but the last end with `More`.
+- **Pages.** Taken in turn, the pages skip nothing and repeat nothing. Unless there are 99 of them,
+  they have every word, pair and sentence that qualifies. No page is empty, and all but the last end
+  with `More`.
+- **What fits on a page.** A page has the next six words, three pairs and one sentence, or all that
+  are left if there are fewer. Only if that's too long are some words and pairs held over. The first
+  word and the sentence always stay. So does the first pair, unless the stars leave no room for it.
 - **`new`.** It keeps just what qualifies with the named lessons, and wouldn't without the highest.
 - **Readable words.** Each word that's sent, alone or in a pair, is in the language's list and uses
-  only units from the covered lessons. Each word of the sentence uses only those units too, or is a
-  sight word from those lessons.
-- **Stars.** A star is added straight after a word of the sentence, each time it appears, just when
-  it's a sight word with a unit that the covered lessons don't teach. Nothing else in the sentence
-  changes, and no star is added to the words or the pairs.
-- **Groups.** Every word of a language is split into that language's units, and only a bar parts a
-  group or a typed form. So a class only has to sound out an unbarred `ny` if it was taught `ny`, or
-  a longer unit that holds it, such as `nny`. The same goes with the accents left off both the group
-  and the word's units, so `á` and `a` are never enough for an unbarred `áa` where `aa` is listed.
+  only taught units. Each word of the sentence uses only taught units too, or is a taught sight word.
+- **Stars.** In the sentence, a sight word with an untaught unit gets a star straight after it, each
+  time it appears. Nothing else in the reply gets one, and nothing else in the sentence changes.
+- **Groups.** Every word is split into its language's units, and only the educator's bar parts a group
+  or a typed form. So where `ny` is listed, a class only has to sound it out if it was taught `ny`, or
+  a longer unit that holds it, such as `nny`. An accent can't hide a group: where `aa` is listed,
+  knowing `á` and `a` isn't enough for `áa`.
 - **Practice.** Each practice word has the sound, as do the first word of a pair and some word of the
-  sentence. Before it's fitted, a page has the next six words, three pairs and sentence, or all that
-  are left if there are fewer.
-- **Pairs.** Their words differ by exactly one unit, which isn't an apostrophe or a hyphen. One that
-  has the sound in both words and differs elsewhere comes after all that differ in the sound itself.
-- **Whole words.** A word's text is what it was read from, without the bars. A sentence's text has
-  each word that it was read from, whole and in order, and a reply has the whole text of all that's
-  in it. Fitting only leaves out whole words and pairs, and none if they all fit. It keeps the first
-  word and the sentence. It keeps the first pair too, unless the stars leave no room for it.
-
-The same request gives the same page while the files are unchanged: the compiler checks that a
-reply is worked out from nothing but the request and the loaded languages.
+  sentence.
+- **Pairs.** Their words differ by exactly one unit, which isn't a lone apostrophe or hyphen. Pairs
+  that differ in the sound being practised come before those that have it in both words.
+- **Whole words.** A word is sent whole, as it was read, without its bars. So is each word of a
+  sentence, in its order.
+- **The same page.** While the server runs, the same request gives the same page. The compiler checks
+  that a reply is worked out from nothing but the request and the loaded languages.
 
 Checked as a file is loaded, in a way that no code can skip:
 - No unit or typed form has an invisible character or a stray mark, such as a comma.
@@ -129,14 +129,16 @@ Checked as a file is loaded, in a way that no code can skip:
 - In a sentence, there are only spaces and punctuation around each word.
 
 Only tested:
-- Reading a request, and which datagrams get no reply.
+- Reading a request, which datagrams get no reply, and the wording of each `Sorry:`.
 - Reading a file's lines into its units, lessons, words and sentences, and that a good one is accepted.
+- Which file is which language, and that the same files give the same pages after a restart.
 - That a file's sentence can't have a star of its own.
 - Which capitals, accents and apostrophes count as the same, how accents are left off, and which marks
   are letters or punctuation. The proofs and the checks above take those from the top of
   src/spelling.stet, and from `sentence.is_punctuation`.
 - The order of the words, of the sentences, and of the pairs of a kind.
-- That each datagram is taken from the socket whole, and how the rate limit counts.
+- That each datagram is taken from the socket whole and passed on to be answered, and how the rate
+  limit counts.
 
 src/spelling_model.tests and src/model.tests compare splits and whole replies with separate models,
 on generated languages that have overlapping groups, bars, capitals, accents, apostrophes, typed
