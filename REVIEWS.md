@@ -46,3 +46,49 @@ The owner has already accepted these, which still happen as README.md says:
 
 A group that's left out of `units` goes unnoticed too: without `mb` in the sample, `lug 1-9 z` gets
 `zimba`. So an educator still has to check the sample before a class uses it.
+
+## 2027-01-08, a second review, at eb641e2
+One small bug was found. It gives a false refusal, and never a wrong exercise.
+
+### The bug
+**A teacher whose request ends in a full stop is refused when she follows `More` as README.md says.**
+- **Input,** with the sample: `Lug 1-8 ny.` gets page 1 and `More`. She then sends
+  `Lug 1-8 ny. page 2`.
+- **The right answer** is `Pairs: menya/manya`, as for `Lug 1-8 ny page 2.` README.md allows the full
+  stop, and tells her to "send the same request again with `page 2` after it". The tickets only ask
+  that marks be ignored at the very end, but README.md doesn't tell her to move the full stop.
+- **The program said** `Sorry: that language has no such sound`, of the sound that it had just sent
+  her words for. So did `lug 1-8 ny? page 2` and `lug 1-8 ny… page 2`. And `lug 1-11 a new.` gets
+  `More`, but `lug 1-11 a new. page 2` gets `Sorry: send language, lessons and sound, as in lug 1-8 ny`.
+
+### Tried, on the built server, where the first review didn't look
+- 600 generated languages with stacked accents, underlined letters and groups such as `'b`. Following
+  the advice in each refusal always led to a file that loads. In capitals, with separate accents and
+  with the alphabet last, each gave the same exercises, over 35,259 requests.
+- About 50 requests as a phone or a gateway might alter them, and invisible characters, ligatures and
+  odd capitals in a file's words.
+- A folder with copies, a subfolder, a pipe, a broken link, a Windows-1252 file, or names that aren't
+  UTF-8.
+- 250,000 addresses in 15 s, which is more than the rate limit tracks. All were answered, in 30 MB.
+  Memory stayed at 3 MB over 400,000 requests from one address.
+- IPv6, the limit for IPv4 callers on an IPv6 socket, 200 callers during a 12 s pause, and a stop
+  while busy.
+- Twelve more shapes of 1 MiB file, such as 70,000 lessons, only sight words, and one huge unit. The
+  slowest start took 5 s, the slowest request 0.24 s, and the most memory was 320 MB.
+
+Listening on every interface wasn't tried, since this review kept to the loopback address.
+
+### For the owner to decide
+Each was seen, and none breaks a written rule. The first review's cases are still open too.
+
+1. **A lost line break after a sentence goes unnoticed,** since the next heading is read as a word and
+   a colon. With the sample's two sentences of lesson 2 on one line, the file loads, and `lug 1-2 m`
+   gets neither. With `sentence: Maama ne taata. words: lima` in their place, `lug 1-9 d` gets
+   `Sentence: Maama ne taata. words: lima`.
+2. **A spare copy of a file stops every language.** With `lug - Copy.txt` or `lug (1).txt` beside
+   `lug.txt`, the server names the copy and exits with 2. README.md doesn't say that a name has to be
+   one word. And if two files have mistakes, only the first one's are listed.
+3. **An invisible character in a request gets a refusal that the teacher can't explain.** With a
+   byte-order mark or U+200E in front, `lug 1-8 ny` is told that there's no such language. With U+200B
+   after it, it's told that there's no such sound. With a closing NUL, it gets no reply. That matters
+   if a gateway adds one to every request.
