@@ -1,12 +1,18 @@
+import ./samples
+
 fn words_of(text: Str) -> List<Text> { parse(text).words.map(word => word.units.join("|")) }
 
-// Reads `lines` as what follows a first line of units.
-fn mistakes_in(lines: Str, units: Str = "a o m n y nn ny") -> List<Text> {
-  _ = parse("units: {units}\n{lines}") catch e {
+fn mistakes_of(file: Str) -> List<Text> {
+  _ = parse(file) catch e {
     return e.all.map(mistake => "{mistake.line_number}: {mistake.advice}")
   }
 
   []
+}
+
+// Reads `lines` as what follows a first line of units.
+fn mistakes_in(lines: Str, units: Str = "a o m n y nn ny") -> List<Text> {
+  mistakes_of("units: {units}\n{lines}")
 }
 
 test "a file may have comments, blank lines, capitals and what Windows adds" {
@@ -211,4 +217,18 @@ test "an educator is told all the letters that she has to list" {
   expect mistakes_in("words: ńnyo\nwords: náaa", units)
     == ["2: {hidden_group("ńnyo", "ńny", "nny")}", "3: {hidden_group("náaa", "áaa", "aa")}"]
   expect words_of("units: {units} ńny áaa\nwords: ńnyo náaa") == ["ńny|o", "n|áaa"]
+}
+
+const quote_advice = "single quotes look like apostrophes: use double quotes"
+
+test "a sentence with single quotes is refused, whatever else they'd make wrong" {
+  for sentence in ["Ana ‘gang’.", "Ana 'gang'.", "(‘Ana gang’)"] {
+    expect mistakes_of("{samples.with_two_ngs}\nsentence: {sentence}") == ["4: {quote_advice}"]
+  }
+
+  for sentence in ["Taata ‘ne’ maama.", "‘Maama alima.’"] {
+    expect mistakes_of(samples.shipped_with("sentence: {sentence}")) == ["61: {quote_advice}"]
+  }
+
+  expect mistakes_in("sentence: Ma ‘ma’.", units: "a m") == ["2: {quote_advice}"]
 }

@@ -334,3 +334,25 @@ test "all the named lessons decide the stars, the highest too" {
   expect answer(languages, "x 1-3 m") == `Sentence: "Lo, ma (lo)… LO!"` + "\nMore"
   expect answer(languages, "x 1-3 m new") == "Sentence: Mola lo."
 }
+
+fn ask_file(file: Str, line: Str) -> Text {
+  answer(Map.of_pairs([("x", language_file.parse(file))]), line)
+}
+
+test "double quotes leave a word's sounds as they are" {
+  file = "{samples.with_two_ngs}\nsentence: Ana “gang”."
+  expect ask_file(file, "x 1-2 ng") == "Sentence: Ana “gang”."
+  expect ask_file(file, "x 1 ng'") fails :nothing_readable
+}
+
+test "apostrophes that aren't taken for quotes are part of their words" {
+  file = """
+    units: a b 'b g n ng' '
+    lesson 1: a 'b g n ng' '
+    words: 'na'
+    sentence: ‘Ba gang’.
+    sentence: Gang' 'na n'a.
+    """
+  expect ask_file(file, "x 1 a") == "Words: 'na'\nSentence: Gang' 'na n'a.\nMore"
+  expect ask_file(file, "x 1 a page 2") == "Sentence: ‘Ba gang’."
+}

@@ -26,7 +26,17 @@ pub const with_sight_words = """
   sentence: Mola lo.
   """
 
+// A closing quote would turn ng into ng', which is taught first.
+pub const with_two_ngs = """
+  units: a g n ng ng' '
+  lesson 1: a g n ' ng'
+  lesson 2: ng
+  """
+
 pub const shipped_luganda: [u8] = embed "../languages/lug.txt"
+
+// The first of these lines is line 61.
+pub fn shipped_with(lines: Str) -> Text { shipped_luganda.utf8_lossy() + lines }
 
 // What README.md shows for lug 1-8 ny.
 pub const readme_exercise = """
