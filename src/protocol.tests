@@ -1,5 +1,5 @@
 import ./language_file
-import ./samples { readme_exercise, shipped_luganda }
+import ./samples { apostrophes, readme_exercise, shipped_luganda }
 
 fn ask(line: Str) -> Text {
   answer(Map.of_pairs([("lug", language_file.parse(samples.luganda))]), line)
@@ -141,10 +141,6 @@ test "the sample's pairs differ in the sound itself wherever they can" {
   languages: Languages = Map.of_pairs([("lug", language_file.parse(shipped_luganda.utf8_lossy()))])
   expect answer(languages, "lug 1-6 m").lines()[1] == "Pairs: mala/bala mala/sala mala/yala"
 }
-
-// Each of these passes for an apostrophe. Unicode counts all but the first three as letters, so
-// nothing else would keep them from spelling a second group that looks just like ng'.
-const apostrophes = "'‘’\u{2b9}\u{2bb}\u{2bc}\u{2bd}\u{2c8}\u{374}\u{a78b}\u{a78c}"
 
 test "ng' is one sound, whichever apostrophes the alphabet, a word and a request have" {
   for listed in apostrophes.chars {

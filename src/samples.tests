@@ -45,3 +45,7 @@ pub const readme_exercise = """
   Sentence: Omwana anywa amata.
   More
   """
+
+// Each of these passes for an apostrophe. Unicode counts all but the first three as letters, so
+// nothing else would keep them from spelling a second group that looks just like ng'.
+pub const apostrophes = "'‘’\u{2b9}\u{2bb}\u{2bc}\u{2bd}\u{2c8}\u{374}\u{a78b}\u{a78c}"
