@@ -48,7 +48,9 @@ None.
 - If a request can be read in two ways, its sound is the later field. So the sound is `new` in both
   `lug 1-8 new` and `lug 1-8 new page 2`.
 - An apostrophe or a hyphen in a word is a unit or part of one, and has to be taught. That goes for
-  a sentence's single quotes and lone hyphens too.
+  a sentence's lone hyphens too, and for a single quote that isn't refused.
+- An apostrophe that stands alone in a sentence both opens and closes a quote, so it's refused. A bar
+  doesn't hide a quote, and in `'|ba` the apostrophe isn't part of the group `'b`.
 - A capital is never a sound of its own, and ‘ ’ ʹ ʻ ʼ ʽ ˈ and ꞌ are all the apostrophe.
 - A look-alike from another script, such as a Cyrillic `у` in `ny`, is another letter.
 - Each unit is its own sound, even if two are said alike, as Luganda's `l` and `r` are. A class that

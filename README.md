@@ -76,6 +76,12 @@ never see it. List an accent with its letter, as in `ɛ́`, and with its group: 
 If a word's letters differ from a group or a typed form only by accents, as in `máama` or `ńya`, the
 file is refused until you list them as a unit, as you wrote them, or add a bar, as in `má|ama`.
 
+**Use double quotes in a sentence,** since a single quote looks like an apostrophe, and would turn the
+`ng` of `‘gang’` into `ng'`. A sentence is refused if a word begins with an apostrophe that isn't part
+of a listed group, and that word or a later one ends with any apostrophe, before or after its
+punctuation. So where `'b` is a group, the quotes in `‘Ba gang’` aren't noticed, and are read as part
+of the words.
+
 **Type the whole file in one script.** A look-alike from another script is another letter, so `ny`
 with a Cyrillic `у` isn't the group `ny`. If you list it that way, the server can't warn you, and a
 class that knows only `n` and `y` is sent your words with `ny`.
@@ -132,7 +138,7 @@ Only tested:
 - Reading a request, which datagrams get no reply, and the wording of each `Sorry:`.
 - Reading a file's lines into its units, lessons, words and sentences, and that a good one is accepted.
 - Which file is which language, and that the same files give the same pages after a restart.
-- That a file's sentence can't have a star of its own.
+- That a file's sentence can't have a star of its own, or single quotes.
 - Which capitals, accents and apostrophes count as the same, how accents are left off, and which marks
   are letters or punctuation. The proofs and the checks above take those from the top of
   src/spelling.stet, and from `sentence.is_punctuation`.

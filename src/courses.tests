@@ -19,6 +19,7 @@ pub data Course {
   sight_words: List<(Int, Spoken)> = [],
   words: List<Spoken> = [],
   sentences: List<Saying> = [],
+  quoted: List<Saying> = [],  // left out of the file, since each has to be refused
 }
 
 fn pick<T: Copy>(edit rng: Rng, items: [T]) -> T { items[rng.below(items.size)] }
@@ -75,6 +76,16 @@ fn make_sentence(edit rng: Rng, words: [Spoken]) -> Saying {
   saying
 }
 
+fn Saying.has_single_quotes(self) -> Bool {
+  var is_open = false
+  for word in @words {
+    if word.sounds[0] == "'" { is_open = true }
+    if is_open and word.sounds.join("").ends_with("'") { return true }
+  }
+
+  false
+}
+
 pub fn make_course(edit rng: Rng) -> Course {
   var course = Course { script: Script { groups: possible_groups.filter(_ => rng.chance(0.6)) } }
   for unit in course.script.units() {
@@ -90,7 +101,14 @@ pub fn make_course(edit rng: Rng) -> Course {
       course.sight_words.push((rng.between(1, lesson_count), word))
     }
 
-    if rng.chance(0.4) { course.sentences.push(make_sentence(edit rng, words)) }
+    if rng.chance(0.4) {
+      saying = make_sentence(edit rng, words)
+      if saying.has_single_quotes() {
+        course.quoted.push(saying)
+      } else {
+        course.sentences.push(saying)
+      }
+    }
   }
 
   if not course.sentences.is_empty() and rng.chance(0.3) {

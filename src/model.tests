@@ -220,6 +220,11 @@ fn compare_replies(seed: Int) -> Set<Case> {
   var rng = random.new(seed), reached = Set<Case>()
   course = courses.make_course(edit rng)
   languages: protocol.Languages = Map.of_pairs([("x", language_file.parse(course.file()))])
+  for saying in course.quoted {
+    file = "{course.file()}sentence:{saying.written}"
+    expect language_file.parse(file) fails language_file.Mistakes { .. }
+  }
+
   for sound in course.script.units() {
     (lessons, covered) = lesson_lists[rng.below(lesson_lists.size)]
     typed = if sound == "ŋ" and rng.chance(0.5) { course.script.typed_form() } else { sound }

@@ -71,12 +71,13 @@ pub type Sentence {
   claim @words == @tokens.filter_map(token => token.word)
   claim @word_ends == ends_of_words(@tokens)
 
-pub type SentenceError = no_words | too_long | misspelled(Text, SpellingError)
+pub type SentenceError = no_words | too_long | single_quotes | misspelled(Text, SpellingError)
 
 pub fn SentenceError.advice(self) -> Text {
   match self {
     :no_words => "the sentence has no words"
     :too_long => "the sentence is too long for a reply: the most is {max_sentence_bytes} bytes"
+    :single_quotes => "single quotes look like apostrophes: use double quotes"
     :misspelled(written, error) => "'{written}' {error.advice()}"
   }
 }
@@ -92,6 +93,13 @@ fn read_token(alphabet: Alphabet, written: Str) -> Token fails SentenceError {
   Token { opening, word, closing }
 }
 
+// A single quote would be read as part of its word, and could turn ng into ng'.
+fn has_single_quotes(alphabet: Alphabet, written: Str) -> Bool {
+  words = unicode.words(written).map(part => unicode.trim_where(part, is_punctuation))
+  first = words.find_where(word => alphabet.begins_with_lone_apostrophe(word)) else return false
+  words[first..].any(spelling.ends_with_apostrophe)
+}
+
 pub fn Sentence.read(alphabet: Alphabet, written: Str) -> Sentence fails SentenceError {
   claim if succeeds {
     every word in result.words { alphabet.spells(word) }
@@ -103,6 +111,8 @@ pub fn Sentence.read(alphabet: Alphabet, written: Str) -> Sentence fails Sentenc
       and every at, part in unicode.words(written) { result.tokens[at].is_all_of(part) }
   }
 
+  // This comes first, since a quote can also make its word look misspelled.
+  if has_single_quotes(alphabet, written) { fail :single_quotes }
   tokens = unicode.words(written).map(each => read_token(alphabet, each))
   text = SentenceText.of(tokens.map(token => token.text()).join(" ")) else fail :too_long
 

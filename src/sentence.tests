@@ -32,7 +32,7 @@ test "a star comes straight after its word, every time" {
   expect starred(`"Lo, ma (lo)… LO!"`) == `"Lo*, ma (lo*)… LO*!"`
   expect starred("lo ma lo") == "lo* ma lo*"
   expect starred("… “ lo ” ma ! lo ?") == "… “ lo* ” ma ! lo* ?"
-  expect starred("Malo ma loma 'ma' ma-ma") == "Malo* ma loma* 'ma'* ma-ma*"
+  expect starred("Malo ma loma ma' 'ma ma-ma") == "Malo* ma loma* ma'* 'ma* ma-ma*"
 }
 
 test "bars, spaces and how a letter was typed don't move a star" {
