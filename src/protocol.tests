@@ -352,3 +352,39 @@ test "apostrophes that aren't taken for quotes are part of their words" {
   expect ask_file(file, "x 1 a") == "Words: 'na'\nSentence: Gang' 'na n'a.\nMore"
   expect ask_file(file, "x 1 a page 2") == "Sentence: ‘Ba gang’."
 }
+
+test "a teacher may add page 2 after her full stop" {
+  for request in ["Lug 1-8 ny. page 2", "lug 1-8 ny… page 2.", "lug 1-8 ny ? ! page 2"] {
+    expect ask_sample(request) == "Pairs: menya/manya"
+  }
+
+  for request in ["lug 1-11 a new. page 2", "lug 1-11 a. page 2! new"] {
+    expect ask_sample(request) == "Sentence: Ente enywa amazzi."
+  }
+
+  expect ask_sample("lug 1-7 ny. page 2")
+    == "Sorry: those lessons don't teach that sound. Name all lessons covered, as in 1-8"
+}
+
+test "a mark isn't ignored where the request couldn't have ended, and isn't a space" {
+  malformed = [
+    "lug 1-8 ny.page 2",
+    "lug 1-8 ny .page 2",
+    "lug 1-8 ny page 2 !new",
+    "lug 1-8 ny page. 2",
+    "lug 1-8 ny page . 2",
+    "lug 1-8 ny page 1.2",
+    "lug 1-8. ny",
+    "lug 1-8 . ny",
+    "lug 1-8 . . page 2",
+  ]
+  for request in malformed {
+    expect ask_sample(request) == "Sorry: send language, lessons and sound, as in lug 1-8 ny"
+  }
+
+  for request in [
+    "lug 1-8 n.y page 2", "lug 1-8 ny, page 2", "lug 1-8 . page 2", "lug 1-8 ?! new",
+  ] {
+    expect ask_sample(request) == "Sorry: that language has no such sound"
+  }
+}
