@@ -388,3 +388,43 @@ test "a mark isn't ignored where the request couldn't have ended, and isn't a sp
     expect ask_sample(request) == "Sorry: that language has no such sound"
   }
 }
+
+// Tries every way to end a request with five of these. Some can be read in two ways, as x 1 -2 new
+// can.
+test "any request that gets More gets page 2 once that's added" {
+  file = """
+    units: a m
+    typed new: m
+    typed 2: m
+    typed -2: m
+    lesson 1: a m
+    lesson 2:
+    sentence: Ma.
+    sentence: Mama.
+    """
+  languages: Languages = Map.of_pairs([("x", language_file.parse(file))])
+  pieces = ["", " ", ".", ",", " m", " new", " 2", " -2"]
+  var followed = 0
+  for code in 0..1 << 15 {
+    request = "x 1" + List.filled_by(5, at => pieces[(code >> (3 * at)) & 7]).join("")
+    if reply_to(languages, request) != "Sentence: Ma.\nMore" { continue }
+    expect reply_to(languages, "{request} page 2") == "Sentence: Mama."
+    followed += 1
+  }
+
+  expect followed > 1000
+}
+
+test "marks change nothing wherever a request could have ended" (marks: [List<EndMark>; 3]) {
+  for sound in ["ny", "new", "page", "3", "-3"] {
+    for options in [["page 2", ""], ["page 2", "new"], ["new", "page 2"]] {
+      // That's lessons 1-3, and the sound new.
+      if sound == "-3" and options[0] == "new" { continue }
+      plain = parse_request("x 1 {sound} {options.join(" ")}") else panic("that's a request")
+      expect plain.sound == sound
+      marked =
+        "{sound}{ending(marks[0])} {options[0]}{ending(marks[1])} {options[1]}{ending(marks[2])}"
+      expect parse_request("x 1 {marked}") == plain
+    }
+  }
+}
