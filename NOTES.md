@@ -19,6 +19,8 @@ None.
 8. A star is never on a word that my class can sound out.
 9. With its stars taken out, a sentence is exactly the educator's text, without her bars and with
    single spaces.
+10. If my request without `page` gets `More`, the same text with ` page 2` after it gets page 2,
+    unless that's too long or has a control character.
 
 ## Other rules
 - Practice words and pairs come from `words:` lines, and can always be sounded out. Sight words only
@@ -65,7 +67,8 @@ None.
 - A file's lines may end with any of Unicode's line breaks. An empty file is a language with no sounds.
 - A bare `5` in a request is lesson 5 alone: a lesson is never taken as covered unless it was named.
 - An en dash or an em dash is a hyphen only in a request's lessons, and not in its language or sound.
-- No mark but `.`, `?`, `!` and the single character `…` is ignored at the end of a request.
+- No mark but `.`, `?`, `!` and the single character `…` is ignored in a request. Marks that stand
+  where the sound should, before an option, are taken for it, so `lug 1-8 ? new` has no such sound.
 - A request for a sound that its lessons haven't taught is refused.
 - A request that names a lesson past the last one is refused. A number that the file skips teaches
   nothing.

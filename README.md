@@ -23,8 +23,9 @@ languages/lug.txt is only a sample. No Luganda educator has checked it.
 ## For teachers
 A request is one line of UTF-8, in a datagram of up to 512 bytes: the language, the lessons covered
 and the sound to practise. Write the lessons as `1-8` or `1-3,5`. A bare `5` is lesson 5 alone. A
-phone's long dash, as in `1–8` or `1—8`, will do too, and any `.`, `?`, `!`, `…` or spaces at the end
-of the request are ignored.
+phone's long dash, as in `1–8` or `1—8`, will do too. Any `.`, `?`, `!`, `…` or spaces are ignored
+wherever the request could have ended: after the sound, after `new` and after a page's number. A space
+still has to come straight before whatever follows, as in `Lug 1-8 ny. page 2`.
 
 The reply is one datagram of up to 256 bytes. It has up to six words with the sound, up to three
 pairs that differ by one sound, and a sentence if one qualifies. If there's no exercise, it begins
@@ -136,6 +137,7 @@ Checked as a file is loaded, in a way that no code can skip:
 
 Only tested:
 - Reading a request, which datagrams get no reply, and the wording of each `Sorry:`.
+- That adding `page 2` to a request that got `More` asks for its second page.
 - Reading a file's lines into its units, lessons, words and sentences, and that a good one is accepted.
 - Which file is which language, and that the same files give the same pages after a restart.
 - That a file's sentence can't have a star of its own, or single quotes.

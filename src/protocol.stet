@@ -42,23 +42,37 @@ fn parse_options(fields: [Str]) -> Options? {
   }
 }
 
+fn parse_without_options(text: Str) -> Request? {
+  fields = unicode.words(text)
+  if fields.size < 3 { return none }
+  covered = try lessons.parse_ranges(fields[1..fields.size - 1].join(" "))
+  Request {
+    language: spelling.normalize(fields[0]),
+    covered,
+    sound: spelling.normalize(fields[fields.size - 1]),
+  }
+}
+
 const max_option_fields = 3
 
 // Reads a line such as "lug 1-3, 5 ny page 2". Phones often capitalize a message and end it with a
-// full stop, so those are ignored.
+// full stop, and a teacher may then add an option to it. So marks are ignored wherever the request
+// could have ended.
 fn parse_request(line: Str) -> Request? {
-  fields = unicode.words(without_closing_marks(line))
-
   // A sound may be typed like an option or a number, so it's the last field that could be one.
-  for at in reverse max(fields.size - 1 - max_option_fields, 2)..fields.size {
-    options = parse_options(fields[at + 1..]) else continue
-    covered = lessons.parse_ranges(fields[1..at].join(" ")) else continue
-    return Request {
-      language: spelling.normalize(fields[0]),
-      covered,
-      sound: spelling.normalize(fields[at]),
-      options,
+  var rest: Str = without_closing_marks(line), option_fields = List<Str>()
+  while option_fields.size <= max_option_fields {
+    if parse_options(option_fields) is some(options) {
+      // Marks that follow no sound are taken for one, as in "lug 1-8 ? new".
+      unmarked = without_closing_marks(rest)
+      found = parse_without_options(unmarked) else parse_without_options(rest)
+      if found is some(request) { return Request { ..request, options } }
+      rest = unmarked
     }
+
+    (earlier, field) = unicode.split_suffix_where(unicode.trim(rest), c => not c.is_space())
+    option_fields.insert(0, field)
+    rest = earlier
   }
 
   none

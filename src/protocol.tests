@@ -47,7 +47,7 @@ test "a request covers just the lessons that it names" (
     == Request { language: "lug", covered, sound: "ny" }
 }
 
-test "only a request's last marks are ignored, and only its lessons' dashes are hyphens" {
+test "only four marks are ignored after a sound, and only the lessons' dashes are hyphens" {
   var ignored = "", dashes = ""
   for code in 0..0x2300 {
     c = Char.of(u32(code)) else panic("each of these codes is a character")
