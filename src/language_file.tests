@@ -232,3 +232,19 @@ test "a sentence with single quotes is refused, whatever else they'd make wrong"
 
   expect mistakes_in("sentence: Ma ‘ma’.", units: "a m") == ["2: {quote_advice}"]
 }
+
+const heading_advice = "the sentence has a heading such as 'words:' in it: start a new line there"
+
+test "a sentence that has swallowed the next line is refused" {
+  sentences = [
+    "Maama ne taata. words: lima",
+    "Maama alima. Sentence : Taata alima.",
+    "Maama alima. typed ni: ny",
+  ]
+  for sentence in sentences {
+    expect mistakes_of(samples.shipped_with("sentence: {sentence}")) == ["61: {heading_advice}"]
+  }
+
+  lines = "lesson 1: a n y\nwords: nya\nsentence: Ana. units: ny"
+  expect mistakes_in(lines, units: "a i u n y s t") == ["4: {heading_advice}"]
+}

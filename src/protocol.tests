@@ -428,3 +428,8 @@ test "marks change nothing wherever a request could have ended" (marks: [List<En
     }
   }
 }
+
+test "a sentence may have a colon that follows no heading" {
+  file = samples.shipped_with("sentence: Taata: \"Mata!\"\nsentence: Words, swords: lima.")
+  expect ask_file(file, "x 1 t") == "Words: taata amata\nSentence: Taata: \"Mata!\""
+}
