@@ -248,3 +248,55 @@ test "a sentence that has swallowed the next line is refused" {
   lines = "lesson 1: a n y\nwords: nya\nsentence: Ana. units: ny"
   expect mistakes_in(lines, units: "a i u n y s t") == ["4: {heading_advice}"]
 }
+
+// These can spell every heading, so none is refused just for its letters.
+const english = "a b c d e f g h i j k l m n o p q r s t u v w x y z é ' -"
+
+test "a lost break between any two kinds of line is noticed" {
+  lines = [
+    "units: ny",
+    "typed ni: n",
+    "typed n': n",
+    "lesson 2: a",
+    "lesson 3:",
+    "sight 1: na",
+    "words: ana",
+    "words:",
+    "sentence: Ana.",
+    "sentence: Ana: “Na!”",
+  ]
+  expect mistakes_in("lesson 1:\n{lines.join("\n")}", english).is_empty()
+  for first in lines {
+    for second in lines {
+      for gap in ["", " ", "\t", "\u{a0}"] {
+        for swallowed in ["{second}", second.upper_ascii(), second.replace(":", "{gap}{gap}:")] {
+          mistakes = mistakes_in("lesson 1:\n{first}{gap}{swallowed}", english)
+          expect mistakes.size == 1 and mistakes[0].starts_with("3: ")
+        }
+      }
+    }
+  }
+}
+
+test "a heading is found anywhere in a sentence, before the mistakes that follow from it" {
+  headings = ["units", "WORDS", "Sentence ", "|wor|ds", "Typed ng'", "typed\t3 ", "typed n*"]
+  for start in ["", "Ana ", "Ana.", "Ana: (", "Ana:"] {
+    for heading in headings {
+      for end in ["", "ana", " ‘ana’", " ana".repeat(40)] {
+        expect mistakes_in("sentence:{start}{heading}:{end}", english) == ["2: {heading_advice}"]
+      }
+    }
+  }
+}
+
+test "what's only like a heading may be in a sentence" {
+  other_words = ["swords", "s|words", "e\u{301}words", "n'units", "sub-units", "sentences", "sight"]
+  other_shapes = ["", "words.", "“words”", "words a", "typed", "typed, a", "typed a a", "untyped a"]
+  for start in ["", "Ana ", "Ana: ("] {
+    for others in [other_words[..], other_shapes[..]] {
+      for other in others {
+        expect mistakes_in("sentence:{start}{other}: words", english).is_empty()
+      }
+    }
+  }
+}
