@@ -64,6 +64,8 @@ None.
 - An accent is any combining mark, and goes with the letter before it. `ɛ` and `ŋ` have none.
 - One spelling has to be split the same way throughout a file. A bar can't part a letter from its
   accent.
+- A heading in a sentence may follow punctuation with no space, and a bar doesn't hide it. An
+  apostrophe or a hyphen is part of a word, so `sub-units:` isn't one.
 - A file's lines may end with any of Unicode's line breaks. An empty file is a language with no sounds.
 - A bare `5` in a request is lesson 5 alone: a lesson is never taken as covered unless it was named.
 - An en dash or an em dash is a hyphen only in a request's lessons, and not in its language or sound.

@@ -83,6 +83,11 @@ of a listed group, and that word or a later one ends with any apostrophe, before
 punctuation. So where `'b` is a group, the quotes in `‘Ba gang’` aren't noticed, and are read as part
 of the words.
 
+**Start a new line for each heading.** A sentence is refused if it has a colon after the whole word
+`units`, `words` or `sentence`, or after `typed` and one more word, in any capitals and with or without
+spaces before the colon. So a real sentence can't have `words:`. Other colons are fine. A lost line
+break still goes unnoticed after a comment, or where it joins two words, as in `taatawords: lima`.
+
 **Type the whole file in one script.** A look-alike from another script is another letter, so `ny`
 with a Cyrillic `у` isn't the group `ny`. If you list it that way, the server can't warn you, and a
 class that knows only `n` and `y` is sent your words with `ny`.
@@ -140,7 +145,7 @@ Only tested:
 - That adding `page 2` to a request that got `More` asks for its second page.
 - Reading a file's lines into its units, lessons, words and sentences, and that a good one is accepted.
 - Which file is which language, and that the same files give the same pages after a restart.
-- That a file's sentence can't have a star of its own, or single quotes.
+- That a file's sentence can't have a star of its own, single quotes or a heading.
 - Which capitals, accents and apostrophes count as the same, how accents are left off, and which marks
   are letters or punctuation. The proofs and the checks above take those from the top of
   src/spelling.stet, and from `sentence.is_punctuation`.

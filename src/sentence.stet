@@ -17,7 +17,7 @@ const max_stars = max_sentence_bytes / 2
 
 // Anything else in a sentence, such as a digit, has to be read, and so is held to be part of a
 // word.
-fn is_punctuation(c: Char) -> Bool {
+pub fn is_punctuation(c: Char) -> Bool {
   c is '.' | ',' | '!' | '?' | ';' | ':' | '"' | '“' | '”' | '(' | ')' | '…'
 }
 
