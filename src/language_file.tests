@@ -300,3 +300,15 @@ test "what's only like a heading may be in a sentence" {
     }
   }
 }
+
+const comment_advice = "to write a comment, start the line with # or put a space on each side of it"
+
+test "a # that would cut a sentence or a word short is refused" {
+  lines = ["sentence: Taata #1 alima.", "words: mat#ama", "words: mata# new"]
+  for line in lines {
+    expect mistakes_of(samples.shipped_with(line)) == ["61: {comment_advice}"]
+  }
+
+  expect mistakes_of(samples.shipped_with(lines.join("\n")))
+    == ["61: {comment_advice}", "62: {comment_advice}", "63: {comment_advice}"]
+}

@@ -433,3 +433,8 @@ test "a sentence may have a colon that follows no heading" {
   file = samples.shipped_with("sentence: Taata: \"Mata!\"\nsentence: Words, swords: lima.")
   expect ask_file(file, "x 1 t") == "Words: taata amata\nSentence: Taata: \"Mata!\""
 }
+
+test "a comment may be empty, or have a # of its own" {
+  file = samples.shipped_with("#note\nwords: mata #\nsentence: Taata amata. # see #2")
+  expect ask_file(file, "x 1 t") == "Words: taata mata amata\nSentence: Taata amata."
+}
