@@ -312,3 +312,35 @@ test "a # that would cut a sentence or a word short is refused" {
   expect mistakes_of(samples.shipped_with(lines.join("\n")))
     == ["61: {comment_advice}", "62: {comment_advice}", "63: {comment_advice}"]
 }
+
+// All that a file says, if it has this line.
+fn meaning_of(line: Str) -> (Alphabet, List<Lesson>, List<Text>) {
+  language = parse("units: a m ŋ\nlesson 1:\n{line}")
+  words = language.words.map(word => "{word.text}")
+  (language.alphabet, language.lessons, words + language.sentences.map(each => "{each.text}"))
+}
+
+test "a # anywhere in any kind of line is refused, unless it stands apart as a comment" {
+  lines = [
+    "units: aa mm", "typed ng: ŋ", "lesson 2: a m", "sight 1: ma ŋa", "words: ma ŋa",
+    "sentence: Ma ŋa.",
+  ]
+  for space in " \t\u{a0}\u{2003}\u{3000}".chars {
+    for plain in lines {
+      line = " {plain.replace(" ", "  ")} ".replace(" ", "{space}")
+      for at in 0..=line.size {
+        start = line.slice(0, at) else continue
+        end = line[at..]
+        is_first = start.char_list().all(c => c == space)
+        is_apart = start.ends_with("{space}") and (end.is_empty() or end.starts_with("{space}"))
+        mistakes = mistakes_in("lesson 1:\n{start}#{end}", units: "a m ŋ")
+        if is_first or is_apart {
+          expect mistakes == mistakes_in("lesson 1:\n{start}", units: "a m ŋ")
+          if mistakes.is_empty() { expect meaning_of("{start}#{end}") == meaning_of(start) }
+        } else {
+          expect mistakes == ["3: {comment_advice}"]
+        }
+      }
+    }
+  }
+}

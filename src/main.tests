@@ -191,6 +191,26 @@ test "the server doesn't start on a file with a star in a sentence" {
   )
 }
 
+test "a stray # is listed once among the other mistakes, and refuses no other line" {
+  file = """
+    units: a m n#letters
+    lesson 1: a m#first # lesson
+    sight 1: na
+    sentence: Ma ‘na’.
+    words: max#ama
+    sentence: Ma. words: na
+    """
+  comment = "to write a comment, start the line with # or put a space on each side of it"
+  expect_no_start(
+    [("languages/x.txt", file)],
+    "x.txt:1: {comment}\nx.txt:2: {comment}\n"
+      + "x.txt:4: single quotes look like apostrophes: use double quotes\n"
+      + "x.txt:5: {comment}\n"
+      + "x.txt:6: the sentence has a heading such as 'words:' in it: start a new line there\n"
+      + "words: mend the mistakes in x.txt, and start again\n",
+  )
+}
+
 test "the server doesn't start unless teachers can name each language" {
   expect_no_start(
     [("languages/.lug.txt", "")],
