@@ -66,6 +66,8 @@ None.
   accent.
 - A heading in a sentence may follow punctuation with no space, and a bar doesn't hide it. An
   apostrophe or a hyphen is part of a word, so `sub-units:` isn't one.
+- A line that's refused for its `#` is listed for that alone. What comes before the `#` still counts
+  when the other lines are checked.
 - A file's lines may end with any of Unicode's line breaks. An empty file is a language with no sounds.
 - A bare `5` in a request is lesson 5 alone: a lesson is never taken as covered unless it was named.
 - An en dash or an em dash is a hyphen only in a request's lessons, and not in its language or sound.

@@ -93,9 +93,16 @@ with a Cyrillic `у` isn't the group `ny`. If you list it that way, the server c
 class that knows only `n` and `y` is sent your words with `ny`.
 
 A typed form has letters, apostrophes, hyphens, digits, `*` or `+`. It's only for requests, so in a
-word write `ŋ`, or `ng|'` if it isn't that sound. A `#` begins a comment anywhere in a line, even in
-a sentence. Don't put stars on sight words, since the server adds them for each class. Files are read
-when the server starts. If one has mistakes, the server lists their lines and exits with 2.
+word write `ŋ`, or `ng|'` if it isn't that sound. Don't put stars on sight words, since the server adds
+them for each class.
+
+A line's first `#` begins a comment if only spaces come before it, or if it has a space before it and
+a space or the line's end after it. A tab or any other kind of space will do. Otherwise the line is
+refused, as with `Taata #1 alima.` or `mat#ama`. A `#` between spaces still ends a sentence, so
+`Taata # 1 alima.` is sent as `Taata`.
+
+Files are read when the server starts. If one has mistakes, the server lists their lines and exits
+with 2.
 
 ## What's proved and what's tested
 The proofs start from a request and a language as they were read, and end at the bytes that are

@@ -10,8 +10,8 @@ pub data Mistakes { all: List<Mistake> }
 
 type BadLine { advice: Text }
 
-// In "lesson 2: k u", the heading is ["lesson", "2"].
-type Line { number: Int, heading: List<Text>, body: Text }
+// In "lesson 2: k u", the heading is ["lesson", "2"]. The body ends at the line's first #.
+type Line { number: Int, heading: List<Text>, body: Text, has_stray_hash: Bool }
 
 // `Str.lines` only knows LF and CR LF, but an editor may begin a new line at any of these too.
 fn is_other_line_break(c: Char) -> Bool {
@@ -22,15 +22,27 @@ fn split_lines(text: Str) -> List<Str> {
   text.lines().flat_map(line => unicode.split_where(line, is_other_line_break))
 }
 
+// Whether the first # could be part of a word or a sentence, and so can't begin a comment.
+fn first_hash_is_stray(text: Str) -> Bool {
+  (start, some(end)) = text.cut('#') else return false
+  if unicode.trim(start).is_empty() { return false }
+  neighbors = start.char_list().last_items(1) + end.char_list().first_items(1)
+  not neighbors.all(c => c.is_space())
+}
+
 fn parse_line(number: Int, text: Str) -> Line? {
   content = unicode.trim(text.cut('#').0)
   if content.is_empty() { return none }
-  (heading, some(body)) = content.cut(':') else return Line { number, heading: [], body: content }
-  Line { number, heading: unicode.words(heading).map(word => unicode.lower(word)), body }
+  line = Line { number, heading: [], body: content, has_stray_hash: first_hash_is_stray(text) }
+  (heading, some(body)) = content.cut(':') else return line
+  Line { ..line, heading: unicode.words(heading).map(word => unicode.lower(word)), body }
 }
 
-fn Line.mistake(self, bad: BadLine) -> Mistake {
-  Mistake { line_number: @number, advice: bad.advice }
+// A line with a stray # is listed for that alone, since cutting it there may have caused the rest.
+fn Line.report(self, bad: BadLine, edit mistakes: List<Mistake>) {
+  if not @has_stray_hash {
+    mistakes.push(Mistake { line_number: @number, advice: bad.advice })
+  }
 }
 
 fn add_units(edit alphabet: Alphabet, body: Str) {
@@ -161,7 +173,7 @@ fn Reader.add_line(edit self, line: Line) {
   }
 }
 
-// Fails with the first mistake of each line that has any.
+// Fails with one mistake for each line that has any.
 pub fn parse(text: Str) -> Language fails Mistakes {
   var lines = List<Line>()
   for index, written in split_lines(text) {
@@ -172,17 +184,24 @@ pub fn parse(text: Str) -> Language fails Mistakes {
   var alphabet = Alphabet(), mistakes = List<Mistake>()
   for line in lines {
     if line.heading != ["units"] { continue }
-    add_units(edit alphabet, line.body) catch e { mistakes.push(line.mistake(e)) }
+    add_units(edit alphabet, line.body) catch e { line.report(e, edit mistakes) }
   }
 
   for line in lines {
     ["typed", written] = line.heading else continue
-    add_typed_form(edit alphabet, written, line.body) catch e { mistakes.push(line.mistake(e)) }
+    add_typed_form(edit alphabet, written, line.body) catch e { line.report(e, edit mistakes) }
   }
 
   var reader = Reader { alphabet }
   for line in lines {
-    reader.add_line(line) catch e { mistakes.push(line.mistake(e)) }
+    // Such a line is still read, or each line that needs its units or its lesson would be listed
+    // too.
+    if line.has_stray_hash {
+      advice = "to write a comment, start the line with # or put a space on each side of it"
+      mistakes.push(Mistake { line_number: line.number, advice })
+    }
+
+    reader.add_line(line) catch e { line.report(e, edit mistakes) }
   }
 
   if not mistakes.is_empty() { fail Mistakes { all: mistakes } }
