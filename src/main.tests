@@ -39,6 +39,18 @@ test "a request that's too long is dropped, and not read in part" {
   })
 }
 
+test "invisible characters count toward a request's size" {
+  scenarios.run(
+    main,
+    settings: arguments,
+    files: [("languages/lug.txt", samples.shipped_luganda)],
+    () => {
+      expect ask("lug 1-8 ny" + "\u{200b}".repeat(168)) == ""
+      expect ask("lug 1-8 ny" + "\u{200b}".repeat(167)) == samples.readme_exercise
+    },
+  )
+}
+
 test "a language is known by its file's name" {
   with_server(() => {
     expect ask("lug 1-3 x") == "Sorry: that language has no such sound"

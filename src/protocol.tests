@@ -438,3 +438,21 @@ test "a comment may be empty, or have a # of its own" {
   file = samples.shipped_with("#note\nwords: mata #\nsentence: Taata amata. # see #2")
   expect ask_file(file, "x 1 t") == "Words: taata mata amata\nSentence: Taata amata."
 }
+
+test "an invisible character doesn't spoil a request" {
+  requests = [
+    "\u{feff}lug 1-8 ny",
+    "\u{200e}lug 1-8 ny",
+    "lug 1-8 ny\u{200b}",
+    "lug 1-8 n\u{200b}y",
+    "lug \u{202a}1-8\u{202c} ny",
+  ]
+  for request in requests { expect ask_sample(request) == readme_exercise }
+  expect ask_sample("lug 1-8 ny.\u{200b} page 2") == "Pairs: menya/manya"
+}
+
+test "an invisible character doesn't earn a reply, and a control character isn't ignored" {
+  for noise in ["\u{200b}", "\u{feff}Sorry: no such language here", "lug 1-8 ny\0"] {
+    expect ask_sample(noise) is none
+  }
+}
