@@ -57,6 +57,22 @@ test "a language is known by its file's name" {
   })
 }
 
+// An invisible character could keep an accent from its letter, or make a sigma look final.
+test "a language's name is matched without its invisible characters, wherever they are" {
+  letters = ["A", "Σ", "E", "\u{301}"]
+  at = each(0..=4)
+  name = letters[..at].join("") + each("\u{200d}", "\u{3164}") + letters[at..].join("")
+  scenarios.run(
+    main,
+    settings: arguments,
+    files: [("languages/{name}.txt", samples.luganda)],
+    () => {
+      expect ask("{name} 1 m") == "Words: maama"
+      expect ask("aσé 1 m") == "Words: maama"
+    },
+  )
+}
+
 test "each language has its own groups" {
   course = "lesson 1: a n y\nwords: na nya"
   scenarios.run(
@@ -236,6 +252,16 @@ test "the server doesn't start unless teachers can name each language" {
     [("languages/LUG.txt", ""), ("languages/lug.txt", "")],
     "words: the language of lug.txt has another file too\n",
   )
+}
+
+test "invisible characters don't make a name, or tell two apart" {
+  (name, complaint) =
+    each(("\u{200b}", "has to be one word"), ("l\u{200b}ug", "has another file too"))
+  path = "languages/{name}.txt"
+  scenarios.run(main, autostart: false, files: [("languages/lug.txt", ""), (path, "")], () => {
+    ended = run_command(arguments.join(" "))
+    expect ended.exit_code == 2 and ended.stderr.contains(complaint)
+  })
 }
 
 // Word's lock file holds its user's name, and isn't UTF-8.

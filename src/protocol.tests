@@ -1,3 +1,4 @@
+import random
 import ./language_file
 import ./samples { apostrophes, readme_exercise, shipped_luganda }
 
@@ -454,5 +455,38 @@ test "an invisible character doesn't spoil a request" {
 test "an invisible character doesn't earn a reply, and a control character isn't ignored" {
   for noise in ["\u{200b}", "\u{feff}Sorry: no such language here", "lug 1-8 ny\0"] {
     expect ask_sample(noise) is none
+  }
+}
+
+fn all_invisible() -> List<Char> {
+  List
+    .filled_by(0x110000, code => code)
+    .filter_map(code => Char.of(u32(code)))
+    .filter(unicode.is_default_ignorable)
+}
+
+// Some get an exercise, some a refusal, and some no reply.
+const varied_datagrams: List<Text> = [
+  "X 1 – 2 E\u{301}. new page 01 !\r\n",
+  " x 1 ny",
+  "x 1 n y",
+  "x 1 ny.page 2",
+  "y 1 a",
+  "x 1\ta",
+  "Words: nya",
+  "Sorry: ",
+  " ",
+  "",
+]
+
+test "no invisible character changes a reply, wherever it is" (seed: Int) {
+  var rng = random.new(seed)
+  file = "units: a e é n y ny\nlesson 1: a ny\nlesson 2: é\nwords: nya nyé"
+  languages: Languages = Map.of_pairs([("x", language_file.parse(file))])
+  for invisible in all_invisible() {
+    plain = varied_datagrams[rng.below(varied_datagrams.size)]
+    var chars = plain.char_list()
+    for _ in 0..rng.between(1, 3) { chars.insert(rng.between(0, chars.size), invisible) }
+    expect reply_to(languages, chars.map(c => "{c}").join("")) == reply_to(languages, plain)
   }
 }
