@@ -78,5 +78,8 @@ None.
   nothing.
 - There's no reply to a datagram that's empty, too long or over the rate limit, that isn't UTF-8, that
   has a control character such as a tab or a line feed inside it, or that begins as a reply does.
+  Apart from its size, it's judged without its default ignorable characters.
+- A language's name is matched without those characters, in its file's name too. So the server doesn't
+  start if a name has nothing else, or if two names differ only by them.
 - A datagram counts toward the rate limit even if it isn't a request, unless it's too long.
 - Teachers don't prove who they are.

@@ -27,6 +27,10 @@ phone's long dash, as in `1–8` or `1—8`, will do too. Any `.`, `?`, `!`, `�
 wherever the request could have ended: after the sound, after `new` and after a page's number. A space
 still has to come straight before whatever follows, as in `Lug 1-8 ny. page 2`.
 
+A request is read as if it had no invisible characters, such as a byte-order mark, U+200E or any
+other that Unicode calls default ignorable. They do count toward its 512 bytes. A control character
+isn't one of them, so a request that ends with a NUL gets no reply.
+
 The reply is one datagram of up to 256 bytes. It has up to six words with the sound, up to three
 pairs that differ by one sound, and a sentence if one qualifies. If there's no exercise, it begins
 with `Sorry:` and says why.

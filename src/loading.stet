@@ -41,8 +41,9 @@ pub fn load(folder: Path) -> Languages {
   var languages: Languages = Map()
   for file in io.list_names(folder) {
     if is_hidden(file) { continue }
-    lower_case = spelling.normalize(file)
-    name = lower_case.strip_suffix(".txt") else continue
+    (stem, some(extension)) = file.cut_last('.') else continue
+    if not extension.equals_no_case_ascii("txt") { continue }
+    name = spelling.normalize(protocol.without_invisible(stem))
     if unicode.words(name) != [name] { fail LoadError.bad_name(file) }
     if languages.has(name) { fail LoadError.same_name(file) }
     languages[name] = load_file(folder, file)

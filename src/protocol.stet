@@ -9,7 +9,7 @@ import ./spelling { Unit }
 
 pub const max_request_bytes = 512
 
-// The keys are the names that teachers type, as `spelling.normalize` gives them.
+// The keys are the names that teachers type, after `without_invisible` and `spelling.normalize`.
 pub type Languages = Map<Text, Language>
 
 // What may follow the sound.
@@ -156,10 +156,16 @@ fn answer(languages: Languages, line: Str) -> Text fails Refusal {
   write_page(language, request.topic(sound), request.options.page)
 }
 
+// A phone or a gateway may add characters that a teacher can't see, such as a direction mark.
+pub fn without_invisible(text: Str) -> Text {
+  unicode.split_where(text, unicode.is_default_ignorable).join("")
+}
+
 // Returns none for what no teacher would have typed, which includes this server's own replies. Two
 // servers that refused each other's refusals would never stop.
-fn typed_line(datagram: [u8]) -> Str? {
-  line = unicode.trim(try datagram.utf8())
+fn typed_line(datagram: [u8]) -> Text? {
+  visible = without_invisible(try datagram.utf8())
+  line = unicode.trim(visible)
   if line.is_empty() or line.has_controls() or reply.is_reply(line) { return none }
   line
 }
