@@ -49,6 +49,12 @@ fn most_stars() -> Text {
   file
 }
 
+// Quotes are looked for before a word's size is checked, and this word is nearly the group.
+fn longest_quote() -> Text {
+  run = "b".repeat((1 << 19) - 16)
+  "units: '{run}b\nsentence: '{run}'"
+}
+
 fn receive(socket: net.Socket) -> Text {
   var bytes = List<u8>()
   received = tasks.limit_waits(30s, () => Udp.receive(socket, edit bytes, 2000))
@@ -140,11 +146,11 @@ fn check_most_stars(port: net.Port) {
   if exec.stop(server, :term, 10s) is not :exited(0) { panic("the server didn't stop cleanly") }
 }
 
-fn check_larger_file_is_refused(port: net.Port) {
-  io.save("languages/big.txt", largest_language() + " ")
+fn check_file_is_refused(port: net.Port, file: Str, description: Str) {
+  io.save("languages/big.txt", file)
   server = start_server(port)
   if is_listening(server) or exec.wait_for_end(server) is not :exited(2) {
-    panic("a file over 1 MiB wasn't refused")
+    panic("{description} wasn't refused")
   }
 }
 
@@ -172,6 +178,7 @@ fn main() {
   check_largest_sizes(port)
   check_largest_family(port)
   check_most_stars(port)
-  check_larger_file_is_refused(port)
+  check_file_is_refused(port, largest_language() + " ", "a file over 1 MiB")
+  check_file_is_refused(port, longest_quote(), "the longest quote")
   check_each_address_has_its_own_limit(port)
 }
