@@ -61,7 +61,9 @@ that her own get no reply for as long as they keep it up.
 
 ## For educators
 Each language is a UTF-8 file of up to 1 MiB in the folder, and `lug.txt` is the language `lug`. A
-file is skipped if its name begins with a dot, or with `~$` as Word's lock file does.
+file is skipped if its name begins with a dot, or with `~$` as Word's lock file does. A file's name
+must be one word, so keep spare copies such as `lug - Copy.txt` elsewhere, or the server won't start.
+Invisible characters in a name are ignored, as they are in a request.
 
     # Every letter and group of the language, even those that no lesson teaches.
     units: a e i o u aa l m n y ŋ nn ny
@@ -106,7 +108,8 @@ refused, as with `Taata #1 alima.` or `mat#ama`. A `#` between spaces still ends
 `Taata # 1 alima.` is sent as `Taata`.
 
 Files are read when the server starts. If one has mistakes, the server lists their lines and exits
-with 2.
+with 2. It can't tell when a file was cut short, and may then send the cut word, so look at a file's
+last line after you copy it.
 
 ## What's proved and what's tested
 The proofs start from a request and a language as they were read, and end at the bytes that are
@@ -156,7 +159,9 @@ Only tested:
 - That adding `page 2` to a request that got `More` asks for its second page.
 - Reading a file's lines into its units, lessons, words and sentences, and that a good one is accepted.
 - Which file is which language, and that the same files give the same pages after a restart.
-- That a file's sentence can't have a star of its own, single quotes or a heading.
+- That a file's sentence can't have a star of its own.
+- Which single quotes, headings in a sentence and uses of `#` are refused.
+- That invisible characters change neither a request nor a language's name.
 - Which capitals, accents and apostrophes count as the same, how accents are left off, and which marks
   are letters or punctuation. The proofs and the checks above take those from the top of
   src/spelling.stet, and from `sentence.is_punctuation`.

@@ -1,4 +1,5 @@
 # Reviews
+The owner has settled every case below, so none is open. README.md and NOTES.md give today's rules.
 
 ## 2027-01-08, at 35abd25
 No bug was found. Below, ` / ` parts the lines of a file or a reply.

@@ -194,8 +194,7 @@ pub fn parse(text: Str) -> Language fails Mistakes {
 
   var reader = Reader { alphabet }
   for line in lines {
-    // Such a line is still read, or each line that needs its units or its lesson would be listed
-    // too.
+    // A line with a stray # is still read, so that those that rely on it aren't listed too.
     if line.has_stray_hash {
       advice = "to write a comment, start the line with # or put a space on each side of it"
       mistakes.push(Mistake { line_number: line.number, advice })
