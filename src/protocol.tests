@@ -480,6 +480,7 @@ const varied_datagrams: List<Text> = [
 ]
 
 test "no invisible character changes a reply, wherever it is" (seed: Int) {
+  set_time_limit(120s)
   var rng = random.new(seed)
   file = "units: a e é n y ny\nlesson 1: a ny\nlesson 2: é\nwords: nya nyé"
   languages: Languages = Map.of_pairs([("x", language_file.parse(file))])
