@@ -4,7 +4,7 @@ import ./samples
 fn exercise_for(
   covered: Str,
   sound: Str,
-  file: Str = samples.luganda,
+  file: Str = samples.small_course,
   sentences: Size = 1,
 ) -> Exercise {
   ranges = lessons.parse_ranges(covered) else panic("the test's lessons are malformed")
@@ -44,7 +44,7 @@ test "knowing ny isn't knowing n, and a word with ny isn't practice for y" {
 
 test "a unit that no lesson teaches is never sent" { expect words_for("1-6", "o") == "kola" }
 
-fn sentence_for(covered: Str, sound: Str, file: Str = samples.luganda) -> Text? {
+fn sentence_for(covered: Str, sound: Str, file: Str = samples.small_course) -> Text? {
   exercise_for(covered, sound, file).sentences.first()?.text
 }
 

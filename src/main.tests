@@ -14,7 +14,7 @@ fn with_server(scenario: fn()) {
   scenarios.run(
     main,
     settings: arguments,
-    files: [("languages/Lug.txt", samples.luganda), ("languages/README.md", "not a language")],
+    files: [("languages/Lug.txt", samples.small_course), ("languages/README.md", "not a language")],
     scenario,
   )
 }
@@ -43,7 +43,7 @@ test "invisible characters count toward a request's size" {
   scenarios.run(
     main,
     settings: arguments,
-    files: [("languages/lug.txt", samples.shipped_luganda)],
+    files: [("languages/lug.txt", samples.shipped_course)],
     () => {
       expect ask("lug 1-8 ny" + "\u{200b}".repeat(168)) == ""
       expect ask("lug 1-8 ny" + "\u{200b}".repeat(167)) == samples.readme_exercise
@@ -65,7 +65,7 @@ test "a language's name is matched without its invisible characters, wherever th
   scenarios.run(
     main,
     settings: arguments,
-    files: [("languages/{name}.txt", samples.luganda)],
+    files: [("languages/{name}.txt", samples.small_course)],
     () => {
       expect ask("{name} 1 m") == "Words: maama"
       expect ask("aσé 1 m") == "Words: maama"
@@ -114,7 +114,7 @@ test "teachers who ask for different pages at once each get their own, in any or
   scenarios.run(
     main,
     settings: arguments,
-    files: [("languages/lug.txt", samples.shipped_luganda)],
+    files: [("languages/lug.txt", samples.shipped_course)],
     () => {
       replies = simulate(only: [], () => tasks.map_index(4, i => ask(requests[i], "phone-{i}")))
       expect replies == [second, samples.readme_exercise, "Sorry: the last page is 2", second]
@@ -143,7 +143,7 @@ test "--per-minute sets the limit" {
   scenarios.run(
     main,
     settings: arguments + ["--per-minute", "2"],
-    files: [("languages/lug.txt", samples.luganda)],
+    files: [("languages/lug.txt", samples.small_course)],
     () => {
       for _ in 0..2 { expect ask("lug 1 m") == "Words: maama" }
       expect ask("lug 1 m") == ""
@@ -177,14 +177,19 @@ test "a second server on the same port says so, and the first carries on" {
 }
 
 test "a socket that fails is told apart from a stop" {
-  scenarios.run(main, autostart: false, files: [("languages/lug.txt", samples.luganda)], () => {
-    Udp.receive.answer_next(each(:closed, :malformed))
-    expect run_command(arguments.join(" ")) == CommandResult {
-      exit_code: 1,
-      stdout: "listening on 127.0.0.1:8090\n",
-      stderr: "words: the socket failed\n",
-    }
-  })
+  scenarios.run(
+    main,
+    autostart: false,
+    files: [("languages/lug.txt", samples.small_course)],
+    () => {
+      Udp.receive.answer_next(each(:closed, :malformed))
+      expect run_command(arguments.join(" ")) == CommandResult {
+        exit_code: 1,
+        stdout: "listening on 127.0.0.1:8090\n",
+        stderr: "words: the socket failed\n",
+      }
+    },
+  )
 }
 
 fn expect_no_start(files: [(Str, [u8])], stderr: Str) {
@@ -271,7 +276,7 @@ test "Word's lock file doesn't stop the server" {
   scenarios.run(
     main,
     settings: arguments,
-    files: [("languages/lug.txt", samples.shipped_luganda), ("languages/~$lug.txt", lock_file)],
+    files: [("languages/lug.txt", samples.shipped_course), ("languages/~$lug.txt", lock_file)],
     () => { expect ask("lug 1-8 ny") == samples.readme_exercise },
   )
 }
@@ -284,7 +289,7 @@ test "Word's lock file isn't a language" {
 }
 
 test "a file that an editor leaves behind changes nothing, whatever it holds" (contents: List<u8>) {
-  var files: List<(Str, [u8])> = [("languages/lug.txt", samples.luganda)]
+  var files: List<(Str, [u8])> = [("languages/lug.txt", samples.small_course)]
   names = ["", "lug", "ach", "lug 2", "LUG"]
   paths = [".", "~$"].flat_map(prefix => names.map(name => "languages/{prefix}{name}.txt"))
   for path in paths { files.push((path, contents)) }
@@ -302,7 +307,7 @@ test "a name that's only like a lock file's is still a language" {
   scenarios.run(
     main,
     settings: arguments,
-    files: [("languages/{name}.txt", samples.luganda)],
+    files: [("languages/{name}.txt", samples.small_course)],
     () => { expect ask("{name} 1 m") == "Words: maama" },
   )
 }

@@ -1,9 +1,9 @@
 import random
 import ./language_file
-import ./samples { apostrophes, readme_exercise, shipped_luganda }
+import ./samples { apostrophes, readme_exercise, shipped_course }
 
 fn ask(line: Str) -> Text {
-  answer(Map.of_pairs([("lug", language_file.parse(samples.luganda))]), line)
+  answer(Map.of_pairs([("lug", language_file.parse(samples.small_course))]), line)
 }
 
 test "a request may have the capitals and spaces that a phone adds" {
@@ -124,22 +124,22 @@ test "each typed form asks for its own sound" {
   expect answer(languages, "x 1 3") == "Words: aɛ"
 }
 
-test "the sample language gives README.md's example" {
-  language = language_file.parse(shipped_luganda.utf8() else panic("the sample isn't UTF-8"))
+test "the shipped course gives README.md's example" {
+  language = language_file.parse(shipped_course)
   expect answer(Map.of_pairs([("lug", language)]), "lug 1-8 ny") == readme_exercise
 }
 
-test "the sample can't give a class ŋ by spelling it ng'" {
-  sample = shipped_luganda.utf8_lossy()
-  expect language_file.parse("{sample}\nwords: eng'oma") fails language_file.Mistakes { .. }
+test "the shipped course can't give a class ŋ by spelling it ng'" {
+  expect language_file.parse("{shipped_course}\nwords: eng'oma") fails language_file.Mistakes { .. }
 
-  languages: Languages = Map.of_pairs([("lug", language_file.parse("{sample}\nwords: eŋoma"))])
+  languages: Languages =
+    Map.of_pairs([("lug", language_file.parse("{shipped_course}\nwords: eŋoma"))])
   expect answer(languages, "lug 1-10 ng") == "Words: bulungi"
   expect answer(languages, "lug 1-10 ng'") fails :untaught_sound
 }
 
-test "the sample's pairs differ in the sound itself wherever they can" {
-  languages: Languages = Map.of_pairs([("lug", language_file.parse(shipped_luganda.utf8_lossy()))])
+test "the shipped course's pairs differ in the sound itself wherever they can" {
+  languages: Languages = Map.of_pairs([("lug", language_file.parse(shipped_course))])
   expect answer(languages, "lug 1-6 m").lines()[1] == "Pairs: mala/bala mala/sala mala/yala"
 }
 
@@ -179,7 +179,7 @@ test "letters that only resemble a group's are read one by one" {
 }
 
 fn ask_sample(datagram: Str) -> Text? {
-  reply_to(Map.of_pairs([("lug", language_file.parse(shipped_luganda.utf8_lossy()))]), datagram)
+  reply_to(Map.of_pairs([("lug", language_file.parse(shipped_course))]), datagram)
 }
 
 test "a phone's punctuation doesn't spoil a request" {

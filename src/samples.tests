@@ -1,5 +1,21 @@
-// A small language for the tests. Its n and y are both taught before its ny.
-pub const luganda = """
+// The languages' files, and other texts, that several modules' tests use.
+
+// The Luganda course that comes with the server, and that README.md's examples use.
+pub const shipped_course: Str = embed "../languages/lug.txt"
+
+// The first of these lines is line 61.
+pub fn shipped_with(lines: Str) -> Text { "{shipped_course}{lines}" }
+
+// What README.md shows for lug 1-8 ny.
+pub const readme_exercise = """
+  Words: nywa nyuma menya manya nyumya
+  Pairs: manya/mala nyuma/luma nyuma/tuma
+  Sentence: Omwana anywa amata.
+  More
+  """
+
+// A shorter course that's only for the tests. Its n and y are both taught before its ny.
+pub const small_course = """
   units: a e i o u k l m n t y aa ny ng'
   lesson 1: a aa m
   lesson 2: e i t
@@ -31,19 +47,6 @@ pub const with_two_ngs = """
   units: a g n ng ng' '
   lesson 1: a g n ' ng'
   lesson 2: ng
-  """
-
-pub const shipped_luganda: [u8] = embed "../languages/lug.txt"
-
-// The first of these lines is line 61.
-pub fn shipped_with(lines: Str) -> Text { shipped_luganda.utf8_lossy() + lines }
-
-// What README.md shows for lug 1-8 ny.
-pub const readme_exercise = """
-  Words: nywa nyuma menya manya nyumya
-  Pairs: manya/mala nyuma/luma nyuma/tuma
-  Sentence: Omwana anywa amata.
-  More
   """
 
 // Each of these passes for an apostrophe. Unicode counts all but the first three as letters, so
