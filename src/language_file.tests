@@ -1,4 +1,4 @@
-import ./samples
+import ./samples { long_a, longest_sentence }
 
 fn words_of(text: Str) -> List<Text> { parse(text).words.map(word => word.units.join("|")) }
 
@@ -79,11 +79,9 @@ test "a sight word belongs to a lesson" {
 }
 
 test "what's too long to send is refused, and not cut" {
-  word = "ma".repeat(16)
-  sentence = "ma ".repeat(42) + "ma"
-  expect mistakes_in("words: {word}\nsentence: {sentence}").is_empty()
-  expect mistakes_in("words: {word}m\nsentence: {sentence}.") == [
-    "2: '{word}m' is too long for a reply: the most is 32 bytes",
+  expect mistakes_in("words: {long_a}\nsentence: {longest_sentence}").is_empty()
+  expect mistakes_in("words: {long_a}m\nsentence: {longest_sentence}.") == [
+    "2: '{long_a}m' is too long for a reply: the most is 32 bytes",
     "3: the sentence is too long for a reply: the most is 128 bytes",
   ]
 }

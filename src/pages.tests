@@ -1,21 +1,12 @@
-import ./language_file
-import ./lessons { LessonRange }
-
-fn pages_for(lines: Str) -> List<Text> {
-  language = language_file.parse("units: a e i o u m\nlesson 1: a e i o u m\n{lines}")
-  topic = exercise.Topic { covered: [LessonRange { first: 1, last: 1 }], sound: "m" }
-  chosen = exercise.choose(language, topic, needed_for(max_pages))
-  split(chosen, max_pages).map(page => reply.of_page(page))
-}
-
-const long_a = "ma".repeat(16)
-const long_e = "ma".repeat(15) + "me"
+import ./helpers { pages_for }
+import ./samples { long_a, long_e, longest_sentence }
 
 test "More counts toward the limit, and what makes room for it begins the next page" {
-  sentence = "ma ".repeat(42) + "ma"
-  sent = pages_for("words: {long_a} {long_e}\nsentence: {sentence}")
-  expect sent
-    == ["Words: {long_a}\nPairs: {long_a}/{long_e}\nSentence: {sentence}\nMore", "Words: {long_e}"]
+  sent = pages_for("words: {long_a} {long_e}\nsentence: {longest_sentence}")
+  expect sent == [
+    "Words: {long_a}\nPairs: {long_a}/{long_e}\nSentence: {longest_sentence}\nMore",
+    "Words: {long_e}",
+  ]
   expect sent[0].size == 256
 }
 

@@ -49,6 +49,11 @@ pub const with_two_ngs = """
   lesson 2: ng
   """
 
+// A pair of words and a sentence, each as long as a file allows.
+pub const long_a = "ma".repeat(16)
+pub const long_e = "ma".repeat(15) + "me"
+pub const longest_sentence = "ma ".repeat(42) + "ma"
+
 // Each of these passes for an apostrophe. Unicode counts all but the first three as letters, so
 // nothing else would keep them from spelling a second group that looks just like ng'.
 pub const apostrophes = "'‘’\u{2b9}\u{2bb}\u{2bc}\u{2bd}\u{2c8}\u{374}\u{a78b}\u{a78c}"

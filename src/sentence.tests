@@ -1,9 +1,10 @@
 import random
+import ./helpers { alphabet_of }
 import ./samples { apostrophes }
 
 test "only these marks may stand beside a word without being taught" {
-  var alphabet = Alphabet(), marks = ""
-  alphabet.add("a")
+  alphabet = alphabet_of("a")
+  var marks = ""
   for code in 0..0x2100 {
     c = Char.of(u32(code)) else panic("each of these codes is a character")
     if c.is_space() or c is '|' { continue }
@@ -13,12 +14,6 @@ test "only these marks may stand beside a word without being taught" {
   }
 
   expect marks == "!\"(),.:;?“”…"
-}
-
-fn alphabet_of(units: Str) -> Alphabet {
-  var alphabet = Alphabet()
-  for unit in units.words() { alphabet.add(unit) }
-  alphabet
 }
 
 fn starred(written: Str, known: Str = "a m") -> Text {

@@ -1,8 +1,4 @@
-fn alphabet_of(units: Str) -> Alphabet {
-  var alphabet = Alphabet()
-  for unit in units.words() { alphabet.add(unit) }
-  alphabet
-}
+import ./helpers { alphabet_of }
 
 fn units_of(word: Str, units: Str = "a e o b g m n y ŋ é aa nn ny ng ng'") -> Text {
   alphabet_of(units).read_word(word).units.join(" ")
