@@ -10,13 +10,15 @@ with scenarios
 
 const arguments: List<Str> = ["--listen", "127.0.0.1:8090", "--languages", "languages"]
 
-fn with_server(scenario: fn()) {
-  scenarios.run(
-    main,
-    settings: arguments,
-    files: [("languages/Lug.txt", samples.small_course), ("languages/README.md", "not a language")],
-    scenario,
-  )
+const small_folder: List<(Str, [u8])> = [
+  ("languages/Lug.txt", samples.small_course),
+  ("languages/README.md", "not a language"),
+]
+
+const shipped_folder: List<(Str, [u8])> = [("languages/lug.txt", samples.shipped_course)]
+
+fn with_server(files: [(Str, [u8])] = small_folder, flags: [Str] = [], scenario: fn()) {
+  scenarios.run(main, settings: arguments + flags, files: files, scenario)
 }
 
 // Returns an empty text if no reply comes.
@@ -40,15 +42,10 @@ test "a request that's too long is dropped, and not read in part" {
 }
 
 test "invisible characters count toward a request's size" {
-  scenarios.run(
-    main,
-    settings: arguments,
-    files: [("languages/lug.txt", samples.shipped_course)],
-    () => {
-      expect ask("lug 1-8 ny" + "\u{200b}".repeat(168)) == ""
-      expect ask("lug 1-8 ny" + "\u{200b}".repeat(167)) == samples.readme_exercise
-    },
-  )
+  with_server(shipped_folder, () => {
+    expect ask("lug 1-8 ny" + "\u{200b}".repeat(168)) == ""
+    expect ask("lug 1-8 ny" + "\u{200b}".repeat(167)) == samples.readme_exercise
+  })
 }
 
 test "a language is known by its file's name" {
@@ -62,23 +59,16 @@ test "a language's name is matched without its invisible characters, wherever th
   letters = ["A", "Σ", "E", "\u{301}"]
   at = each(0..=4)
   name = letters[..at].join("") + each("\u{200d}", "\u{3164}") + letters[at..].join("")
-  scenarios.run(
-    main,
-    settings: arguments,
-    files: [("languages/{name}.txt", samples.small_course)],
-    () => {
-      expect ask("{name} 1 m") == "Words: maama"
-      expect ask("aσé 1 m") == "Words: maama"
-    },
-  )
+  with_server([("languages/{name}.txt", samples.small_course)], () => {
+    expect ask("{name} 1 m") == "Words: maama"
+    expect ask("aσé 1 m") == "Words: maama"
+  })
 }
 
 test "each language has its own groups" {
   course = "lesson 1: a n y\nwords: na nya"
-  scenarios.run(
-    main,
-    settings: arguments,
-    files: [
+  with_server(
+    [
       ("languages/one.txt", "units: a n y ny\n{course}"),
       ("languages/two.txt", "units: a n y\n{course}"),
     ],
@@ -111,15 +101,10 @@ test "the same request gives the same exercise, after others and after a restart
 test "teachers who ask for different pages at once each get their own, in any order" {
   requests = ["lug 1-8 ny page 2", "lug 1-8 ny", "lug 1-8 ny page 3", "lug 1-8 ny page 2"]
   second = "Pairs: menya/manya"
-  scenarios.run(
-    main,
-    settings: arguments,
-    files: [("languages/lug.txt", samples.shipped_course)],
-    () => {
-      replies = simulate(only: [], () => tasks.map_index(4, i => ask(requests[i], "phone-{i}")))
-      expect replies == [second, samples.readme_exercise, "Sorry: the last page is 2", second]
-    },
-  )
+  with_server(shipped_folder, () => {
+    replies = simulate(only: [], () => tasks.map_index(4, i => ask(requests[i], "phone-{i}")))
+    expect replies == [second, samples.readme_exercise, "Sorry: the last page is 2", second]
+  })
 }
 
 test "teachers who ask at once each get their own class's exercise" {
@@ -140,15 +125,10 @@ test "an address gets 120 replies in a minute, from whatever ports" {
 }
 
 test "--per-minute sets the limit" {
-  scenarios.run(
-    main,
-    settings: arguments + ["--per-minute", "2"],
-    files: [("languages/lug.txt", samples.small_course)],
-    () => {
-      for _ in 0..2 { expect ask("lug 1 m") == "Words: maama" }
-      expect ask("lug 1 m") == ""
-    },
-  )
+  with_server(flags: ["--per-minute", "2"], () => {
+    for _ in 0..2 { expect ask("lug 1 m") == "Words: maama" }
+    expect ask("lug 1 m") == ""
+  })
 }
 
 fn subscriber_at(address: Str) -> Text? { subscriber(try addr.parse(address)) }
@@ -177,19 +157,14 @@ test "a second server on the same port says so, and the first carries on" {
 }
 
 test "a socket that fails is told apart from a stop" {
-  scenarios.run(
-    main,
-    autostart: false,
-    files: [("languages/lug.txt", samples.small_course)],
-    () => {
-      Udp.receive.answer_next(each(:closed, :malformed))
-      expect run_command(arguments.join(" ")) == CommandResult {
-        exit_code: 1,
-        stdout: "listening on 127.0.0.1:8090\n",
-        stderr: "words: the socket failed\n",
-      }
-    },
-  )
+  scenarios.run(main, autostart: false, files: small_folder, () => {
+    Udp.receive.answer_next(each(:closed, :malformed))
+    expect run_command(arguments.join(" ")) == CommandResult {
+      exit_code: 1,
+      stdout: "listening on 127.0.0.1:8090\n",
+      stderr: "words: the socket failed\n",
+    }
+  })
 }
 
 fn expect_no_start(files: [(Str, [u8])], stderr: Str) {
@@ -273,10 +248,8 @@ test "invisible characters don't make a name, or tell two apart" {
 const lock_file: List<u8> = [4, 0xff, 0xfe, 0]
 
 test "Word's lock file doesn't stop the server" {
-  scenarios.run(
-    main,
-    settings: arguments,
-    files: [("languages/lug.txt", samples.shipped_course), ("languages/~$lug.txt", lock_file)],
+  with_server(
+    [("languages/lug.txt", samples.shipped_course), ("languages/~$lug.txt", lock_file)],
     () => { expect ask("lug 1-8 ny") == samples.readme_exercise },
   )
 }
@@ -294,7 +267,7 @@ test "a file that an editor leaves behind changes nothing, whatever it holds" (c
   paths = [".", "~$"].flat_map(prefix => names.map(name => "languages/{prefix}{name}.txt"))
   for path in paths { files.push((path, contents)) }
 
-  scenarios.run(main, settings: arguments, files: files, () => {
+  with_server(files, () => {
     expect ask("lug 1 m") == "Words: maama"
     for name in ["ach", ".ach", "~$ach"] {
       expect ask("{name} 1 m") == "Sorry: no such language here"
@@ -304,10 +277,7 @@ test "a file that an editor leaves behind changes nothing, whatever it holds" (c
 
 test "a name that's only like a lock file's is still a language" {
   name = each("~lug", "$lug", "lug~$")
-  scenarios.run(
-    main,
-    settings: arguments,
-    files: [("languages/{name}.txt", samples.small_course)],
-    () => { expect ask("{name} 1 m") == "Words: maama" },
-  )
+  with_server([("languages/{name}.txt", samples.small_course)], () => {
+    expect ask("{name} 1 m") == "Words: maama"
+  })
 }
