@@ -1,10 +1,8 @@
 import random
+import ./helpers { ask, languages_of }
 import ./language_file
-import ./samples { apostrophes, readme_exercise, shipped_course }
-
-fn ask(line: Str) -> Text {
-  answer(Map.of_pairs([("lug", language_file.parse(samples.small_course))]), line)
-}
+import ./reply { of_refusal }
+import ./samples { apostrophes, readme_exercise, small_course }
 
 test "a request may have the capitals and spaces that a phone adds" {
   plain = parse_request("lug 1-3,5 ny")
@@ -74,10 +72,8 @@ test "marks at the end don't change which datagrams get a reply" (marks: List<En
 }
 
 test "a request needs a language, lessons and a sound" {
-  expect answer(
-    Map(),
-    each("help", "lug ny", "lug 1-3", "lug ny 1-3", "lug 1-3 n y"),
-  ) fails :malformed
+  expect ask(each("help", "lug ny", "lug 1-3", "lug ny 1-3", "lug 1-3 n y"))
+    == of_refusal(:malformed)
 }
 
 test "noise and refusals get no reply" {
@@ -86,61 +82,58 @@ test "noise and refusals get no reply" {
 }
 
 test "a request that can't be met is told why" {
-  expect ask("ach 1-3 m") fails :unknown_language
-  expect ask("lug 1-3 ma") fails :unknown_sound
-  expect ask(each("lug 1-7 m", "lug 7,1 m", "lug 1-9223372036854775807 m")) fails :unknown_lesson
-  expect ask("lug 1-4 ny") fails :untaught_sound
-  expect ask("lug 5 ny") fails :nothing_readable
+  expect ask("ach 1-3 m", small_course) == of_refusal(:unknown_language)
+  expect ask("lug 1-3 ma", small_course) == of_refusal(:unknown_sound)
+  expect ask(each("lug 1-7 m", "lug 7,1 m", "lug 1-9223372036854775807 m"), small_course)
+    == of_refusal(:unknown_lesson)
+  expect ask("lug 1-4 ny", small_course) == of_refusal(:untaught_sound)
+  expect ask("lug 5 ny", small_course) == of_refusal(:nothing_readable)
 }
 
 test "a lesson that the file skips may be named, and teaches nothing" {
-  language = language_file.parse("units: a m o\nlesson 1: a m\nlesson 3: o\nwords: ma mo")
-  expect answer(Map.of_pairs([("lug", language)]), "lug 1-2 m") == "Words: ma"
-  expect answer(Map.of_pairs([("lug", language)]), "lug 1-2 m new") fails :nothing_new
+  file = "units: a m o\nlesson 1: a m\nlesson 3: o\nwords: ma mo"
+  expect ask("lug 1-2 m", file) == "Words: ma"
+  expect ask("lug 1-2 m new", file) == of_refusal(:nothing_new)
 }
 
 test "the same lessons give the same exercise, however they're listed" {
-  expect ask(each("lug 5,4,3,2,1 ny", "LUG 1-4, 2-5 Ny")) == ask("lug 1-5 ny")
+  expect ask(each("lug 5,4,3,2,1 ny", "LUG 1-4, 2-5 Ny"), small_course)
+    == ask("lug 1-5 ny", small_course)
 }
 
 test "an exercise has a line for each of its parts" {
-  expect ask("lug 1-5 ny")
+  expect ask("lug 1-5 ny", small_course)
     == "Words: nyama nyuma ennyama\nPairs: nyuma/luma nyama/nyuma\nSentence: Taata atema ennyama."
 }
 
 test "a sentence is sent even if no listed word is readable" {
-  expect ask("lug 1-4 n") == "Sentence: Maama ne taata."
+  expect ask("lug 1-4 n", small_course) == "Sentence: Maama ne taata."
 }
 
 test "a sound that isn't on a keypad can be asked for by its typed form" {
-  language = language_file.parse("units: a ŋ\ntyped ng': ŋ\nlesson 1: a ŋ\nwords: ŋa")
-  expect answer(Map.of_pairs([("lug", language)]), each("lug 1 ŋ", "lug 1 NG’")) == "Words: ŋa"
+  file = "units: a ŋ\ntyped ng': ŋ\nlesson 1: a ŋ\nwords: ŋa"
+  expect ask(each("lug 1 ŋ", "lug 1 NG’"), file) == "Words: ŋa"
 }
 
 test "each typed form asks for its own sound" {
   file = "units: a ŋ ɛ\ntyped ng': ŋ\ntyped 3: ɛ\ntyped n*: ŋ\nlesson 1: a ŋ ɛ\nwords: ŋa aɛ"
-  languages: Languages = Map.of_pairs([("x", language_file.parse(file))])
-  expect answer(languages, each("x 1 ng'", "x 1 n*")) == "Words: ŋa"
-  expect answer(languages, "x 1 3") == "Words: aɛ"
+  expect ask(each("x 1 ng'", "x 1 n*"), file) == "Words: ŋa"
+  expect ask("x 1 3", file) == "Words: aɛ"
 }
 
-test "the shipped course gives README.md's example" {
-  language = language_file.parse(shipped_course)
-  expect answer(Map.of_pairs([("lug", language)]), "lug 1-8 ny") == readme_exercise
-}
+test "the shipped course gives README.md's example" { expect ask("lug 1-8 ny") == readme_exercise }
 
 test "the shipped course can't give a class ŋ by spelling it ng'" {
-  expect language_file.parse("{shipped_course}\nwords: eng'oma") fails language_file.Mistakes { .. }
+  misspelled = samples.shipped_with("words: eng'oma")
+  expect language_file.parse(misspelled) fails language_file.Mistakes { .. }
 
-  languages: Languages =
-    Map.of_pairs([("lug", language_file.parse("{shipped_course}\nwords: eŋoma"))])
-  expect answer(languages, "lug 1-10 ng") == "Words: bulungi"
-  expect answer(languages, "lug 1-10 ng'") fails :untaught_sound
+  file = samples.shipped_with("words: eŋoma")
+  expect ask("lug 1-10 ng", file) == "Words: bulungi"
+  expect ask("lug 1-10 ng'", file) == of_refusal(:untaught_sound)
 }
 
 test "the shipped course's pairs differ in the sound itself wherever they can" {
-  languages: Languages = Map.of_pairs([("lug", language_file.parse(shipped_course))])
-  expect answer(languages, "lug 1-6 m").lines()[1] == "Pairs: mala/bala mala/sala mala/yala"
+  expect ask("lug 1-6 m")?.lines().get(1) == "Pairs: mala/bala mala/sala mala/yala"
 }
 
 test "ng' is one sound, whichever apostrophes the alphabet, a word and a request have" {
@@ -148,79 +141,67 @@ test "ng' is one sound, whichever apostrophes the alphabet, a word and a request
     for written in apostrophes.chars {
       file =
         "units: a ng ' ng{listed}\nlesson 1: a ng '\nlesson 2: ng{listed}\nwords: nga ng{written}a"
-      languages: Languages = Map.of_pairs([("x", language_file.parse(file))])
-      expect answer(languages, "x 1 a") == "Words: nga"
+      expect ask("x 1 a", file) == "Words: nga"
       for typed in apostrophes.chars {
-        expect answer(languages, "x 1-2 ng{typed}")
-          == "Words: ng{written}a\nPairs: ng{written}a/nga"
+        expect ask("x 1-2 ng{typed}", file) == "Words: ng{written}a\nPairs: ng{written}a/nga"
       }
     }
   }
 }
 
-fn ask_tonal(file: Str, line: Str) -> Text {
-  answer(Map.of_pairs([("ton", language_file.parse(file))]), line)
-}
-
 test "a marked group is its own sound, unless a bar parts it" {
   course = "units: a á aa m l\nlesson 1: a á m l\nlesson 2: aa"
   taught = "{course} áa\nunits: áa\nwords: mála máama"
-  expect ask_tonal(taught, "ton 1 m") == "Words: mála"
-  expect ask_tonal(taught, "ton 1-2 m") == "Words: mála máama"
+  expect ask("x 1 m", taught) == "Words: mála"
+  expect ask("x 1-2 m", taught) == "Words: mála máama"
 
   untaught = "{course}\nunits: áa\nwords: mála máama"
-  expect ask_tonal(untaught, each("ton 1 m", "ton 1-2 m")) == "Words: mála"
-  expect ask_tonal("{course}\nwords: mála má|ama", "ton 1 m") == "Words: mála máama"
+  expect ask(each("x 1 m", "x 1-2 m"), untaught) == "Words: mála"
+  expect ask("x 1 m", "{course}\nwords: mála má|ama") == "Words: mála máama"
 }
 
 test "letters that only resemble a group's are read one by one" {
   file = "units: ɛ ɛ\u{301} ɛɛ e ee m\nlesson 1: ɛ ɛ\u{301} e m\nwords: meɛ"
-  expect ask_tonal(file, "ton 1 m") == "Words: meɛ"
-}
-
-fn ask_sample(datagram: Str) -> Text? {
-  reply_to(Map.of_pairs([("lug", language_file.parse(shipped_course))]), datagram)
+  expect ask("x 1 m", file) == "Words: meɛ"
 }
 
 test "a phone's punctuation doesn't spoil a request" {
   request =
     each("Lug 1-8 ny.", "lug 1-8 ny ?!", "lug 1–8 ny", "lug 1—3, 4 – 8 ny...", "lug 1-8 ny…")
-  expect ask_sample(request) == readme_exercise
+  expect ask(request) == readme_exercise
 }
 
 test "a request with punctuation is refused for the true reason" {
-  expect ask_sample("lug 1–7 ny.")
+  expect ask("lug 1–7 ny.")
     == "Sorry: those lessons don't teach that sound. Name all lessons covered, as in 1-8"
-  expect ask_sample("lug 1-8 n.y") == "Sorry: that language has no such sound"
-  expect ask_sample(each("lug 1-8 .", "."))
-    == "Sorry: send language, lessons and sound, as in lug 1-8 ny"
+  expect ask("lug 1-8 n.y") == "Sorry: that language has no such sound"
+  expect ask(each("lug 1-8 .", ".")) == "Sorry: send language, lessons and sound, as in lug 1-8 ny"
 }
 
 test "each page has what no earlier one sent" {
-  expect ask_sample("lug 1-3 m page 3") == "Sentence: Maama ne* taata."
-  expect ask_sample(each("lug 1-3 m", "lug 1-3 m page 1"))
+  expect ask("lug 1-3 m page 3") == "Sentence: Maama ne* taata."
+  expect ask(each("lug 1-3 m", "lug 1-3 m page 1"))
     == "Words: maama tema lima mala luma tuma\nPairs: tema/tuma lima/luma luma/tuma\n"
       + "Sentence: Maama alima.\nMore"
-  expect ask_sample("lug 1-3 m page 2")
-    == "Words: amata omuti emiti\nSentence: Taata atema omuti.\nMore"
-  expect ask_sample("lug 1 m") == "Words: maama amata"
+  expect ask("lug 1-3 m page 2") == "Words: amata omuti emiti\nSentence: Taata atema omuti.\nMore"
+  expect ask("lug 1 m") == "Words: maama amata"
 }
 
 test "a page may be asked for as a phone would write it" {
-  expect ask_sample(each("lug 1-8 ny page 2", "Lug 1 – 7, 8 ny  PAGE 02 …")) == "Pairs: menya/manya"
+  expect ask(each("lug 1-8 ny page 2", "Lug 1 – 7, 8 ny  PAGE 02 …")) == "Pairs: menya/manya"
 }
 
 test "a page past the last is told which that is, however large its number" {
   page = each("4", "99", "100", "1000", "9".repeat(400))
-  expect ask_sample("lug 1-3 m page {page}") == "Sorry: the last page is 3"
+  expect ask("lug 1-3 m page {page}") == "Sorry: the last page is 3"
 }
 
 test "the other refusals come before a page past the last" {
-  expect ask("ach 1-3 m page 9") fails :unknown_language
-  expect ask("lug 1-3 ma page 9") fails :unknown_sound
-  expect ask("lug 1-7 m page 9") fails :unknown_lesson
-  expect ask("lug 5 ny page 9") fails :nothing_readable
-  expect ask_sample("lug 1-7 ny page 2")
+  expect ask("ach 1-3 m page 9", small_course) == of_refusal(:unknown_language)
+  expect ask("lug 1-3 ma page 9", small_course) == of_refusal(:unknown_sound)
+  expect ask("lug 1-7 m page 9", small_course) == of_refusal(:unknown_lesson)
+  expect ask("lug 5 ny page 9", small_course) == of_refusal(:nothing_readable)
+  expect ask("lug 1-7 ny page 2")
     == "Sorry: those lessons don't teach that sound. Name all lessons covered, as in 1-8"
 }
 
@@ -239,7 +220,7 @@ test "what follows the sound is never guessed at" {
     "ny new page 2 new",
     "ny more",
   )
-  expect ask_sample("lug 1-8 {end}") == "Sorry: send language, lessons and sound, as in lug 1-8 ny"
+  expect ask("lug 1-8 {end}") == "Sorry: send language, lessons and sound, as in lug 1-8 ny"
 }
 
 test "page 99 is the last, whatever is left" {
@@ -249,56 +230,39 @@ test "page 99 is the last, whatever is left" {
       + n.to_radix(4, 5).char_list().map(digit => "{Char("aeio"[Int(digit) - '0'])}").join(""),
   )
   file = "units: a e i o m\nlesson 1: a e i o m\nwords: {words.join(" ")}"
-  languages: Languages = Map.of_pairs([("x", language_file.parse(file))])
-  expect answer(languages, "x 1 m page 98").ends_with("\nMore")
-  last = answer(languages, "x 1 m page 99")
+  expect ask("x 1 m page 98", file)?.ends_with("\nMore") == true
+  last = ask("x 1 m page 99", file) else panic("that's a request")
   expect last.lines()[0] == "Words: {words[588..594].join(" ")}" and not last.contains("More")
-  expect reply_to(languages, "x 1 m page 100") == "Sorry: the last page is 99"
+  expect ask("x 1 m page 100", file) == "Sorry: the last page is 99"
 }
 
 test "new keeps only what the last lesson adds" {
-  expect ask_sample("lug 1-11 a new")
+  expect ask("lug 1-11 a new")
     == "Words: ennyama ennyumba amazzi\nSentence: Taata azimba ennyumba.\nMore"
-  expect ask_sample(each("lug 1-11 a new page 2", "Lug 11, 1 – 10 a Page 2 NEW."))
+  expect ask(each("lug 1-11 a new page 2", "Lug 11, 1 – 10 a Page 2 NEW."))
     == "Sentence: Ente enywa amazzi."
-  expect ask_sample("lug 1-11 a new page 3") == "Sorry: the last page is 2"
-  expect ask_sample("lug 1-8 l new") == "Pairs: mala/manya luma/nyuma"
-  expect ask_sample("lug 1 m new") == "Words: maama amata"
+  expect ask("lug 1-11 a new page 3") == "Sorry: the last page is 2"
+  expect ask("lug 1-8 l new") == "Pairs: mala/manya luma/nyuma"
+  expect ask("lug 1 m new") == "Words: maama amata"
 }
 
 test "a lesson that adds nothing is told after the other refusals, and before the last page" {
-  expect ask_sample(each("lug 1-8 k new", "lug 1-8 k new page 5"))
+  expect ask(each("lug 1-8 k new", "lug 1-8 k new page 5"))
     == "Sorry: the last lesson adds nothing with that sound"
-  expect ask_sample("lug 1-9 r new")
+  expect ask("lug 1-9 r new")
     == "Sorry: nothing with that sound can be read yet. Name all lessons covered, as in 1-8"
-  expect ask("lug 1-4 ny new") fails :untaught_sound
-  expect ask_sample("lug 1-8 new") == "Sorry: that language has no such sound"
-}
-
-fn ask_with_typed_new(request: Str) -> Text {
-  file = """
-    units: a m l o
-    typed new: m
-    lesson 1: a m
-    lesson 2: l
-    lesson 3: l
-    sight 3: lo
-    words: ma mala
-    sentence: Ma lo.
-    sentence: Ma lo.
-    sentence: Ma mala.
-    """
-  answer(Map.of_pairs([("x", language_file.parse(file))]), request)
+  expect ask("lug 1-4 ny new", small_course) == of_refusal(:untaught_sound)
+  expect ask("lug 1-8 new") == "Sorry: that language has no such sound"
 }
 
 test "a sight word makes a sentence new, and a unit that's taught again doesn't" {
-  expect ask_with_typed_new("x 1-3 m new") == "Sentence: Ma lo*."
-  expect ask_with_typed_new("x 3,1 m new") == "Words: mala\nSentence: Ma mala.\nMore"
+  expect ask("x 1-3 m new", samples.with_typed_new) == "Sentence: Ma lo*."
+  expect ask("x 3,1 m new", samples.with_typed_new) == "Words: mala\nSentence: Ma mala.\nMore"
 }
 
 test "a sound may be typed like an option or a number" {
-  expect ask_with_typed_new("x 1-2 new") == "Words: ma mala\nSentence: Ma mala."
-  expect ask_with_typed_new("x 1-2 new new") == "Words: mala\nSentence: Ma mala."
+  expect ask("x 1-2 new", samples.with_typed_new) == "Words: ma mala\nSentence: Ma mala."
+  expect ask("x 1-2 new new", samples.with_typed_new) == "Words: mala\nSentence: Ma mala."
 
   sound = each("new", "page", "3")
   plain = parse_request("x 1 - 2 {sound}") else panic("that's a request")
@@ -312,34 +276,28 @@ test "a sound may be typed like an option or a number" {
 }
 
 test "a word that's read only by sight has a star, with or without new" {
-  expect ask_sample("lug 1-2 t") == "Words: taata tema amata emiti\nSentence: Maama ne* taata."
-  expect ask_sample("lug 1-2 t new") == "Words: tema emiti\nSentence: Maama ne* taata."
-  expect ask_sample(each("lug 1-4 k page 2", "lug 1-4 k new page 2")) == "Sentence: Kato ali wa*?"
+  expect ask("lug 1-2 t") == "Words: taata tema amata emiti\nSentence: Maama ne* taata."
+  expect ask("lug 1-2 t new") == "Words: tema emiti\nSentence: Maama ne* taata."
+  expect ask(each("lug 1-4 k page 2", "lug 1-4 k new page 2")) == "Sentence: Kato ali wa*?"
 }
 
 test "a sight word loses its star once the named lessons teach all of its units" {
-  expect ask_sample("lug 1-2,5 t") == "Words: taata tema amata emiti\nSentence: Maama ne taata."
-  expect ask_sample("lug 1-2,6 t")
-    == "Words: taata tema yita amata emiti\nSentence: Maama ne* taata."
-  expect ask_sample("lug 1-6 k page 4") == "Sentence: Kato ali wa?"
+  expect ask("lug 1-2,5 t") == "Words: taata tema amata emiti\nSentence: Maama ne taata."
+  expect ask("lug 1-2,6 t") == "Words: taata tema yita amata emiti\nSentence: Maama ne* taata."
+  expect ask("lug 1-6 k page 4") == "Sentence: Kato ali wa?"
 }
 
 test "all the named lessons decide the stars, the highest too" {
-  languages: Languages = Map.of_pairs([("x", language_file.parse(samples.with_sight_words))])
-  expect answer(languages, each("x 1 m", "x 1-2 m", "x 1 m new"))
-    == `Sentence: "Lo*, ma (lo*)… LO*!"`
-  expect answer(languages, "x 1-3 m") == `Sentence: "Lo, ma (lo)… LO!"` + "\nMore"
-  expect answer(languages, "x 1-3 m new") == "Sentence: Mola lo."
-}
-
-fn ask_file(file: Str, line: Str) -> Text {
-  answer(Map.of_pairs([("x", language_file.parse(file))]), line)
+  file = samples.with_sight_words
+  expect ask(each("x 1 m", "x 1-2 m", "x 1 m new"), file) == `Sentence: "Lo*, ma (lo*)… LO*!"`
+  expect ask("x 1-3 m", file) == `Sentence: "Lo, ma (lo)… LO!"` + "\nMore"
+  expect ask("x 1-3 m new", file) == "Sentence: Mola lo."
 }
 
 test "double quotes leave a word's sounds as they are" {
   file = "{samples.with_two_ngs}\nsentence: Ana “gang”."
-  expect ask_file(file, "x 1-2 ng") == "Sentence: Ana “gang”."
-  expect ask_file(file, "x 1 ng'") fails :nothing_readable
+  expect ask("x 1-2 ng", file) == "Sentence: Ana “gang”."
+  expect ask("x 1 ng'", file) == of_refusal(:nothing_readable)
 }
 
 test "apostrophes that aren't taken for quotes are part of their words" {
@@ -350,20 +308,20 @@ test "apostrophes that aren't taken for quotes are part of their words" {
     sentence: ‘Ba gang’.
     sentence: Gang' 'na n'a.
     """
-  expect ask_file(file, "x 1 a") == "Words: 'na'\nSentence: Gang' 'na n'a.\nMore"
-  expect ask_file(file, "x 1 a page 2") == "Sentence: ‘Ba gang’."
+  expect ask("x 1 a", file) == "Words: 'na'\nSentence: Gang' 'na n'a.\nMore"
+  expect ask("x 1 a page 2", file) == "Sentence: ‘Ba gang’."
 }
 
 test "a teacher may add page 2 after her full stop" {
   for request in ["Lug 1-8 ny. page 2", "lug 1-8 ny… page 2.", "lug 1-8 ny ? ! page 2"] {
-    expect ask_sample(request) == "Pairs: menya/manya"
+    expect ask(request) == "Pairs: menya/manya"
   }
 
   for request in ["lug 1-11 a new. page 2", "lug 1-11 a. page 2! new"] {
-    expect ask_sample(request) == "Sentence: Ente enywa amazzi."
+    expect ask(request) == "Sentence: Ente enywa amazzi."
   }
 
-  expect ask_sample("lug 1-7 ny. page 2")
+  expect ask("lug 1-7 ny. page 2")
     == "Sorry: those lessons don't teach that sound. Name all lessons covered, as in 1-8"
 }
 
@@ -380,13 +338,13 @@ test "a mark isn't ignored where the request couldn't have ended, and isn't a sp
     "lug 1-8 . . page 2",
   ]
   for request in malformed {
-    expect ask_sample(request) == "Sorry: send language, lessons and sound, as in lug 1-8 ny"
+    expect ask(request) == "Sorry: send language, lessons and sound, as in lug 1-8 ny"
   }
 
   for request in [
     "lug 1-8 n.y page 2", "lug 1-8 ny, page 2", "lug 1-8 . page 2", "lug 1-8 ?! new",
   ] {
-    expect ask_sample(request) == "Sorry: that language has no such sound"
+    expect ask(request) == "Sorry: that language has no such sound"
   }
 }
 
@@ -403,7 +361,7 @@ test "any request that gets More gets page 2 once that's added" {
     sentence: Ma.
     sentence: Mama.
     """
-  languages: Languages = Map.of_pairs([("x", language_file.parse(file))])
+  languages = languages_of(file)
   pieces = ["", " ", ".", ",", " m", " new", " 2", " -2"]
   var followed = 0
   for code in 0..1 << 15 {
@@ -432,12 +390,12 @@ test "marks change nothing wherever a request could have ended" (marks: [List<En
 
 test "a sentence may have a colon that follows no heading" {
   file = samples.shipped_with("sentence: Taata: \"Mata!\"\nsentence: Words, swords: lima.")
-  expect ask_file(file, "x 1 t") == "Words: taata amata\nSentence: Taata: \"Mata!\""
+  expect ask("x 1 t", file) == "Words: taata amata\nSentence: Taata: \"Mata!\""
 }
 
 test "a comment may be empty, or have a # of its own" {
   file = samples.shipped_with("#note\nwords: mata #\nsentence: Taata amata. # see #2")
-  expect ask_file(file, "x 1 t") == "Words: taata mata amata\nSentence: Taata amata."
+  expect ask("x 1 t", file) == "Words: taata mata amata\nSentence: Taata amata."
 }
 
 test "an invisible character doesn't spoil a request" {
@@ -448,13 +406,13 @@ test "an invisible character doesn't spoil a request" {
     "lug 1-8 n\u{200b}y",
     "lug \u{202a}1-8\u{202c} ny",
   ]
-  for request in requests { expect ask_sample(request) == readme_exercise }
-  expect ask_sample("lug 1-8 ny.\u{200b} page 2") == "Pairs: menya/manya"
+  for request in requests { expect ask(request) == readme_exercise }
+  expect ask("lug 1-8 ny.\u{200b} page 2") == "Pairs: menya/manya"
 }
 
 test "an invisible character doesn't earn a reply, and a control character isn't ignored" {
   for noise in ["\u{200b}", "\u{feff}Sorry: no such language here", "lug 1-8 ny\0"] {
-    expect ask_sample(noise) is none
+    expect ask(noise) is none
   }
 }
 
@@ -483,7 +441,7 @@ test "no invisible character changes a reply, wherever it is" (seed: Int) {
   set_time_limit(120s)
   var rng = random.new(seed)
   file = "units: a e é n y ny\nlesson 1: a ny\nlesson 2: é\nwords: nya nyé"
-  languages: Languages = Map.of_pairs([("x", language_file.parse(file))])
+  languages = languages_of(file)
   for invisible in all_invisible() {
     plain = varied_datagrams[rng.below(varied_datagrams.size)]
     var chars = plain.char_list()

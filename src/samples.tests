@@ -42,6 +42,20 @@ pub const with_sight_words = """
   sentence: Mola lo.
   """
 
+// A sound is typed like an option, and lesson 3 adds nothing but a sight word.
+pub const with_typed_new = """
+  units: a m l o
+  typed new: m
+  lesson 1: a m
+  lesson 2: l
+  lesson 3: l
+  sight 3: lo
+  words: ma mala
+  sentence: Ma lo.
+  sentence: Ma lo.
+  sentence: Ma mala.
+  """
+
 // A closing quote would turn ng into ng', which is taught first.
 pub const with_two_ngs = """
   units: a g n ng ng' '
