@@ -342,3 +342,15 @@ test "a # anywhere in any kind of line is refused, unless it stands apart as a c
     }
   }
 }
+
+test "a stray # is listed after the alphabet's mistakes, whatever kind of line it's on" {
+  file = "words: x\nunits: a 3#\ntyped q: z#\ntyped r: z\nunits: 4\nwords: y"
+  expect mistakes_of(file) == [
+    "5: '4' can't be a unit: use letters, with spaces between units",
+    "4: 'z' isn't listed under units",
+    "1: 'x' has 'x', which isn't listed under units",
+    "2: {comment_advice}",
+    "3: {comment_advice}",
+    "6: 'y' has 'y', which isn't listed under units",
+  ]
+}

@@ -22,7 +22,7 @@ fn with_server(files: [(Str, [u8])] = small_folder, flags: [Str] = [], scenario:
 }
 
 // Returns an empty text if no reply comes.
-fn ask(request: Str, phone: Str = "phone") -> Text {
+fn ask(request: [u8], phone: Str = "phone") -> Text {
   udp_connect_to(phone, 8090)
   write_bytes(phone, request, 100ms).bytes().utf8_lossy()
 }
@@ -51,6 +51,20 @@ test "invisible characters count toward a request's size" {
 test "a language is known by its file's name" {
   with_server(() => {
     expect ask("lug 1-3 x") == "Sorry: that language has no such sound"
+  })
+}
+
+test "only a .txt file is a language, in any capitals, and even if it's empty" {
+  files: List<(Str, [u8])> = [
+    ("languages/lug.TXT", samples.shipped_course),
+    ("languages/x.txt", ""),
+    ("languages/lug.txt.bak", "junk"),
+    ("languages/ach", "junk"),
+  ]
+  with_server(files, () => {
+    expect ask("lug 01-08 ny") == samples.readme_exercise
+    expect ask("ach 1 a") == "Sorry: no such language here"
+    expect ask("x 1 a") == "Sorry: that language has no such sound"
   })
 }
 
@@ -131,6 +145,15 @@ test "--per-minute sets the limit" {
   })
 }
 
+test "a datagram that isn't a request counts toward the limit, unless it's too long" {
+  with_server(shipped_folder, flags: ["--per-minute", "2"], () => {
+    for _ in 0..3 { expect ask("lug 1 m".pad_end(513)) == "" }
+    expect ask([0xff]) == ""
+    expect ask("lug 1 m") == "Words: maama amata"
+    expect ask("lug 1 m") == ""
+  })
+}
+
 fn subscriber_at(address: Str) -> Text? { subscriber(try addr.parse(address)) }
 
 test "subscribers are counted apart" {
@@ -178,6 +201,20 @@ test "the server doesn't start on a file with a mistake" {
     [("languages/lug.txt", "units: a\nwords: ma")],
     "lug.txt:2: 'ma' has 'm', which isn't listed under units\n"
       + "words: mend the mistakes in lug.txt, and start again\n",
+  )
+}
+
+test "only the first bad file's mistakes are listed: its units, its typed forms, and then the rest" {
+  expect_no_start(
+    [
+      ("languages/x.txt", "words: mo\ntyped q: z\nunits: a m 3\nwords: |"),
+      ("languages/y.txt", "junk"),
+    ],
+    "x.txt:3: '3' can't be a unit: use letters, with spaces between units\n"
+      + "x.txt:2: 'z' isn't listed under units\n"
+      + "x.txt:1: 'mo' has 'o', which isn't listed under units\n"
+      + "x.txt:4: '|' has no letters\n"
+      + "words: mend the mistakes in x.txt, and start again\n",
   )
 }
 

@@ -449,3 +449,27 @@ test "no invisible character changes a reply, wherever it is" (seed: Int) {
     expect reply_to(languages, chars.map(c => "{c}").join("")) == reply_to(languages, plain)
   }
 }
+
+test "a lesson may have several sight lines, and their words aren't practice words" {
+  file = """
+    units: a m l o
+    lesson 1: a m
+    sight 1: lo
+    sight 1: mo
+    words: ma mo
+    sentence: Lo ma mo.
+    """
+  expect ask("x 1 m", file) == "Words: ma\nSentence: Lo* ma mo*."
+}
+
+test "with its apostrophe typed in two ways, a word comes once and a sentence twice" {
+  file = "units: a m '\nlesson 1: a m '\nwords: m’a m'a\nsentence: M'a.\nsentence: M’a."
+  expect ask("x 1 m", file) == "Words: m’a\nSentence: M'a.\nMore"
+  expect ask("x 1 m page 2", file) == "Sentence: M’a."
+}
+
+test "nny and ny are each taught without the other" {
+  file = "units: a n y ny nny\nlesson 1: a nny\nlesson 2: ny\nwords: nya annya"
+  expect ask("x 1 a", file) == "Words: annya"
+  expect ask("x 2 nny", file) == of_refusal(:untaught_sound)
+}
