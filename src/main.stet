@@ -11,6 +11,7 @@ import tasks
 import server/rate
 import ./loading
 import ./protocol { Languages }
+import ./request
 
 type PerMinute = Int where 1 <= it <= 100_000_000
 
@@ -35,7 +36,7 @@ fn receive(socket: net.Socket) -> tasks.Next<Datagram> {
   }
 
   var bytes = List<u8>()
-  match Udp.receive(socket, edit bytes, protocol.max_request_bytes) {
+  match Udp.receive(socket, edit bytes, request.max_bytes) {
     :ok(_, sender) => :ok(Datagram { sender, bytes })
     :refused | :timed_out => :not_yet
     :closed | :canceled | :malformed => :done
