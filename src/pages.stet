@@ -1,10 +1,11 @@
 // Shares an exercise out among pages, each of which is one reply.
 part proofs/pages
 
-import ./exercise { Counts, Exercise, Topic }
+import ./exercise { Counts, Exercise, Topic, UntaughtSound }
 import ./language { Language }
+import ./lessons
 import ./pairs
-import ./reply { Page }
+import ./reply { Page, Refusal }
 
 pub const max_pages = 99
 
@@ -149,4 +150,48 @@ pub fn split(take rest: Exercise, count: PageCount) -> List<Page> {
   }
 
   pages
+}
+
+// Chooses just enough of the topic to reach this page, and gives the page's text.
+pub fn write_page(language: Language, topic: Topic, number: PageNumber) -> Text fails Refusal {
+  claim if not lessons.is_taught(topic.sound, language.lessons, topic.covered) {
+    fails :untaught_sound
+  } else if not exercise.is_possible(language, topic.covered, topic.sound) {
+    fails :nothing_readable
+  } else if not topic.wants_anything(language) {
+    fails :nothing_new
+  } else if all_for(language, topic).get(number - 1) is some(asked) {
+    succeeds and result == reply.text_of(asked)
+  } else {
+    fails :past_last_page(last) and last == all_for(language, topic).size
+  }
+
+  claim if succeeds {
+    reply.can_be_read(result, language, topic.covered) and result.size <= 256
+  }
+
+  count = min(number, max_pages)
+  chosen = exercise.choose(language, topic, needed_for(count)) catch UntaughtSound(_) {
+    fail :untaught_sound
+  }
+
+  // The first of any list shows that something qualifies. The proof is slow without these steps.
+  prove if not chosen.words.is_empty() { topic.wants_word(language, chosen.words[0]) }
+  prove if not chosen.pairs.is_empty() { topic.wants_pair(language, chosen.pairs[0]) }
+  prove if not chosen.sentences.is_empty() {
+    topic.wants_sentence(language, chosen.sentences[0].sentence)
+  }
+
+  prove chosen.is_empty() != topic.wants_anything(language)
+  if chosen.is_empty() {
+    is_all_old =
+      not topic.earlier.is_empty() and exercise.has_practice(language, topic.covered, topic.sound)
+    fail if is_all_old { :nothing_new } else { :nothing_readable }
+  }
+
+  proof needs_no_more(language, topic, chosen, count)
+  proof each_can_be_read(chosen, 1, language, topic)
+  so_far = split(chosen, count)
+  page = so_far.get(number - 1) else fail :past_last_page(so_far.size)
+  reply.of_page(page)
 }

@@ -1,7 +1,8 @@
 // What's said over the network: one line of text comes in, and at most one datagram goes back.
-import ./exercise { Topic, UntaughtSound }
+// The main claims about a reply are those of `reply_to`.
+import ./exercise
 import ./language { Language }
-import ./lessons { LessonRange }
+import ./lessons
 import ./pages { PageNumber }
 import ./reply { Page, Refusal, refuses }
 import ./request { Request, parse_request, typed_line }
@@ -9,68 +10,19 @@ import ./request { Request, parse_request, typed_line }
 // The keys are the names that teachers type, after `without_invisible` and `spelling.normalize`.
 pub type Languages = Map<Text, Language>
 
-spec fn is_page(text: Str, all: [Page], number: PageNumber) -> Bool {
-  match all.get(number - 1) {
-    some(page) => text == reply.text_of(page)
-    none => text == "Sorry: the last page is ".bytes + signed_decimal(all.size)
-  }
-}
-
-spec fn can_be_read(text: Str, language: Language, covered: [LessonRange]) -> Bool {
-  any sent: Page {
-    text == reply.text_of(sent) and sent.exercise.can_be_read(language, covered)
-  }
-}
-
-fn write_page(language: Language, topic: Topic, number: PageNumber) -> Text fails Refusal {
-  claim if not lessons.is_taught(topic.sound, language.lessons, topic.covered) {
-    fails :untaught_sound
-  } else if not exercise.is_possible(language, topic.covered, topic.sound) {
-    fails :nothing_readable
-  } else if not topic.wants_anything(language) {
-    fails :nothing_new
-  } else if pages.all_for(language, topic).get(number - 1) is some(asked) {
-    succeeds and result == reply.text_of(asked)
-  } else {
-    fails :past_last_page(last) and last == pages.all_for(language, topic).size
-  }
-
-  claim if succeeds {
-    can_be_read(result, language, topic.covered) and result.size <= 256
-  }
-
-  count = min(number, pages.max_pages)
-  chosen = exercise.choose(language, topic, pages.needed_for(count)) catch UntaughtSound(_) {
-    fail :untaught_sound
-  }
-
-  // The first of any list shows that something qualifies. The proof is slow without these steps.
-  prove if not chosen.words.is_empty() { topic.wants_word(language, chosen.words[0]) }
-  prove if not chosen.pairs.is_empty() { topic.wants_pair(language, chosen.pairs[0]) }
-  prove if not chosen.sentences.is_empty() {
-    topic.wants_sentence(language, chosen.sentences[0].sentence)
-  }
-
-  prove chosen.is_empty() != topic.wants_anything(language)
-  if chosen.is_empty() {
-    is_all_old =
-      not topic.earlier.is_empty() and exercise.has_practice(language, topic.covered, topic.sound)
-    fail if is_all_old { :nothing_new } else { :nothing_readable }
-  }
-
-  proof pages.needs_no_more(language, topic, chosen, count)
-  proof pages.each_can_be_read(chosen, 1, language, topic)
-  so_far = pages.split(chosen, count)
-  page = so_far.get(number - 1) else fail :past_last_page(so_far.size)
-  reply.of_page(page)
-}
-
 fn answer(languages: Languages, line: Str) -> Text fails Refusal {
   request = parse_request(line) else fail :malformed
   language = languages.get(request.language) else fail :unknown_language
   sound = language.alphabet.find_sound(request.sound) else fail :unknown_sound
   if request.covered.any(range => not language.reaches(range.last)) { fail :unknown_lesson }
-  write_page(language, request.topic(sound), request.options.page)
+  pages.write_page(language, request.topic(sound), request.options.page)
+}
+
+spec fn is_page(text: Str, all: [Page], number: PageNumber) -> Bool {
+  match all.get(number - 1) {
+    some(page) => text == reply.text_of(page)
+    none => text == "Sorry: the last page is ".bytes + signed_decimal(all.size)
+  }
 }
 
 // The text is the exercise for this request's language, lessons and sound, or says why there's
@@ -110,7 +62,7 @@ pub fn reply_to(languages: Languages, datagram: [u8]) -> Text? uses nothing {
     typed_line(datagram) is some(typed)
       and parse_request(typed) is some(request)
       and languages.get(request.language) is some(language)
-      and can_be_read(text, language, request.covered)
+      and reply.can_be_read(text, language, request.covered)
   }
 
   line = try typed_line(datagram)

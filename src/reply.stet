@@ -1,5 +1,7 @@
 // The text that a teacher is sent.
 import ./exercise { Exercise }
+import ./language { Language }
+import ./lessons { LessonRange }
 
 const max_bytes = 256
 
@@ -58,6 +60,13 @@ pub spec fn text_of(page: Page) -> [u8] {
   )
   sentence = line_of("Sentence: ", exercise.sentences.map(sent => sent.text.bytes))
   (words + pairs + sentence).join("\n") + if page.has_more { "\nMore".bytes } else { [] }
+}
+
+// The text is that of a page which a class can read after these lessons.
+pub spec fn can_be_read(text: Str, language: Language, covered: [LessonRange]) -> Bool {
+  any sent: Page {
+    text == text_of(sent) and sent.exercise.can_be_read(language, covered)
+  }
 }
 
 spec fn has_room_for_a_pair(page: Page) -> Bool {
