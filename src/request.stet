@@ -46,6 +46,8 @@ pub fn typed_line(datagram: [u8]) -> Text? {
   line
 }
 
+// Phones often end a message with a full stop, and a teacher may then add an option to it. So these
+// marks are ignored wherever the request could have ended.
 fn without_closing_marks(line: Str) -> Str {
   unicode.split_suffix_where(line, c => c is '.' | '?' | '!' | '…' or c.is_space()).0
 }
@@ -53,20 +55,8 @@ fn without_closing_marks(line: Str) -> Str {
 // A number that's too large for an Int is still a page past the last.
 fn parse_page(digits: Str) -> PageNumber? { PageNumber.of(try digits.bytes.parse_size_clamped()) }
 
-fn parse_options(fields: [Str]) -> Options? {
-  match fields.map(field => field.lower_ascii()) {
-    [] => Options {}
-    ["new"] => Options { only_new: true }
-    ["page", digits] => Options { page: try parse_page(digits) }
-    ["new", "page", digits] | ["page", digits, "new"] => Options {
-      page: try parse_page(digits),
-      only_new: true,
-    }
-    else => none
-  }
-}
-
-fn parse_without_options(text: Str) -> Request? {
+// Reads a language, lessons and a sound, such as "lug 1-3, 5 ny".
+fn parse_fields(text: Str, options: Options) -> Request? {
   fields = unicode.words(text)
   if fields.size < 3 { return none }
   covered = try lessons.parse_ranges(fields[1..fields.size - 1].join(" "))
@@ -74,30 +64,46 @@ fn parse_without_options(text: Str) -> Request? {
     language: spelling.normalize(fields[0]),
     covered,
     sound: spelling.normalize(fields[fields.size - 1]),
+    options,
   }
 }
 
-const max_option_fields = 3
+// One way to read a line: it ends with these options, and `start` is all that comes before them.
+type Reading { start: Str, page: PageNumber? = none, only_new: Bool = false }
 
-// Reads a line such as "lug 1-3, 5 ny page 2". Phones often capitalize a message and end it with a
-// full stop, and a teacher may then add an option to it. So marks are ignored wherever the request
-// could have ended.
-pub fn parse_request(line: Str) -> Request? {
-  // A sound may be typed like an option or a number, so it's the last field that could be one.
-  var rest: Str = without_closing_marks(line), option_fields = List<Str>()
-  while option_fields.size <= max_option_fields {
-    if parse_options(option_fields) is some(options) {
-      // Marks that follow no sound are taken for one, as in "lug 1-8 ? new".
-      unmarked = without_closing_marks(rest)
-      found = parse_without_options(unmarked) else parse_without_options(rest)
-      if found is some(request) { return Request { ..request, options } }
-      rest = unmarked
-    }
+fn Reading.request(self) -> Request? {
+  options = Options { page: @page else 1, only_new: @only_new }
+  if parse_fields(without_closing_marks(@start), options) is some(request) { return request }
 
-    (earlier, field) = unicode.split_suffix_where(unicode.trim(rest), c => not c.is_space())
-    option_fields.insert(0, field)
-    rest = earlier
+  // Only marks that follow no sound are taken for one, as in "lug 1-8 ? new".
+  parse_fields(@start, options)
+}
+
+fn cut_last_field(text: Str) -> (Str, Str) {
+  unicode.split_suffix_where(unicode.trim(text), c => not c.is_space())
+}
+
+// Takes "new" or "page N" off the end of `start`. Each may be given once.
+fn Reading.with_another_option(self) -> Reading? {
+  (before_last, last) = cut_last_field(without_closing_marks(@start))
+  if last.equals_no_case_ascii("new") and not @only_new {
+    return Reading { ..self, start: before_last, only_new: true }
+  }
+
+  (start, keyword) = cut_last_field(before_last)
+  if keyword.equals_no_case_ascii("page") and @page is none {
+    return Reading { ..self, start, page: try parse_page(last) }
   }
 
   none
+}
+
+// Reads a line such as "lug 1-3, 5 ny page 2". A sound may be typed like an option or a number, so
+// the reading with the fewest options wins: in "lug 1-8 new", the sound is new.
+pub fn parse_request(line: Str) -> Request? {
+  var reading = Reading { start: without_closing_marks(line) }
+  loop {
+    if reading.request() is some(request) { return request }
+    reading = try reading.with_another_option()
+  }
 }
