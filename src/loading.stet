@@ -6,7 +6,6 @@ import ./language { Language }
 import ./language_file
 import ./protocol { Languages }
 import ./request
-import ./spelling
 
 const max_file_bytes = 1 << 20
 
@@ -44,7 +43,7 @@ pub fn load(folder: Path) -> Languages {
     if is_hidden(file) { continue }
     (stem, some(extension)) = file.cut_last('.') else continue
     if not extension.equals_no_case_ascii("txt") { continue }
-    name = spelling.normalize(request.without_invisible(stem))
+    name = request.language_name(stem)
     if unicode.words(name) != [name] { fail LoadError.bad_name(file) }
     if languages.has(name) { fail LoadError.same_name(file) }
     languages[name] = load_file(folder, file)

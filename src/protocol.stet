@@ -7,7 +7,7 @@ import ./pages { PageNumber }
 import ./reply { Page, Refusal, refuses }
 import ./request { Request, parse_request, typed_line }
 
-// The keys are the names that teachers type, after `without_invisible` and `spelling.normalize`.
+// Each key is a `request.language_name`.
 pub type Languages = Map<Text, Language>
 
 fn answer(languages: Languages, line: Str) -> Text fails Refusal {

@@ -33,9 +33,13 @@ pub fn Request.topic(self, sound: Unit) -> Topic {
 }
 
 // A phone or a gateway may add characters that a teacher can't see, such as a direction mark.
-pub fn without_invisible(text: Str) -> Text {
+fn without_invisible(text: Str) -> Text {
+  if text.is_ascii() { return text }  // Most requests are, and no ASCII is default ignorable.
   unicode.split_where(text, unicode.is_default_ignorable).join("")
 }
+
+// The form in which a language's name is matched, whether it's from a request or a file's name.
+pub fn language_name(written: Str) -> Text { spelling.normalize(without_invisible(written)) }
 
 // Returns none for what no teacher would have typed, which includes this server's own replies. Two
 // servers that refused each other's refusals would never stop.
@@ -61,7 +65,7 @@ fn parse_fields(text: Str, options: Options) -> Request? {
   if fields.size < 3 { return none }
   covered = try lessons.parse_ranges(fields[1..fields.size - 1].join(" "))
   Request {
-    language: spelling.normalize(fields[0]),
+    language: language_name(fields[0]),
     covered,
     sound: spelling.normalize(fields[fields.size - 1]),
     options,
