@@ -11,7 +11,7 @@ pub data Mistakes { all: List<Mistake> }
 type BadLine { advice: Text }
 
 // In "lesson 2: k u", the heading is ["lesson", "2"]. The body ends at the line's first #.
-type Line { number: Int, heading: List<Text>, body: Text, has_stray_hash: Bool }
+type Line { number: Int, heading: List<Text>, body: Text }
 
 // `Str.lines` only knows LF and CR LF, but an editor may begin a new line at any of these too.
 fn is_other_line_break(c: Char) -> Bool {
@@ -22,27 +22,16 @@ fn split_lines(text: Str) -> List<Str> {
   text.lines().flat_map(line => unicode.split_where(line, is_other_line_break))
 }
 
-// Whether the first # could be part of a word or a sentence, and so can't begin a comment.
-fn first_hash_is_stray(text: Str) -> Bool {
-  (start, some(end)) = text.cut('#') else return false
-  if unicode.trim(start).is_empty() { return false }
-  neighbors = start.char_list().last_items(1) + end.char_list().first_items(1)
-  not neighbors.all(c => c.is_space())
-}
-
 fn parse_line(number: Int, text: Str) -> Line? {
   content = unicode.trim(text.cut('#').0)
   if content.is_empty() { return none }
-  line = Line { number, heading: [], body: content, has_stray_hash: first_hash_is_stray(text) }
+  line = Line { number, heading: [], body: content }
   (heading, some(body)) = content.cut(':') else return line
   Line { ..line, heading: unicode.words(heading).map(word => unicode.lower(word)), body }
 }
 
-// A line with a stray # is listed for that alone, since cutting it there may have caused the rest.
-fn Line.report(self, bad: BadLine, edit mistakes: List<Mistake>) {
-  if not @has_stray_hash {
-    mistakes.push(Mistake { line_number: @number, advice: bad.advice })
-  }
+fn Line.mistake(self, bad: BadLine) -> Mistake {
+  Mistake { line_number: @number, advice: bad.advice }
 }
 
 fn add_units(edit alphabet: Alphabet, body: Str) {
@@ -69,6 +58,22 @@ fn add_typed_form(edit alphabet: Alphabet, written: Str, body: Str) {
   alphabet.add_typed_form(written, unit) catch e {
     fail BadLine { advice: "'{written}' {e.advice}" }
   }
+}
+
+// A typed form names a unit, so all the units come first.
+fn read_alphabet(lines: [Line], edit mistakes: List<Mistake>) -> Alphabet {
+  var alphabet = Alphabet()
+  for line in lines {
+    if line.heading != ["units"] { continue }
+    add_units(edit alphabet, line.body) catch e { mistakes.push(line.mistake(e)) }
+  }
+
+  for line in lines {
+    ["typed", written] = line.heading else continue
+    add_typed_form(edit alphabet, written, line.body) catch e { mistakes.push(line.mistake(e)) }
+  }
+
+  alphabet
 }
 
 // Reads the other lines, once the alphabet is complete.
@@ -164,7 +169,7 @@ fn Reader.add_sentence(edit self, body: Str) {
 
 fn Reader.add_line(edit self, line: Line) {
   match line.heading {
-    ["units"] | ["typed", _] => {}
+    ["units"] | ["typed", _] => {}  // `read_alphabet` has read these already.
     ["lesson", number] => @add_lesson(read_lesson_number(number), line.body)
     ["sight", number] => @add_sight_words(read_lesson_number(number), line.body)
     ["words"] => @add_words(line.body)
@@ -173,36 +178,56 @@ fn Reader.add_line(edit self, line: Line) {
   }
 }
 
+// Whether the first # could be part of a word or a sentence, and so can't begin a comment.
+fn first_hash_is_stray(text: Str) -> Bool {
+  (start, some(end)) = text.cut('#') else return false
+  if unicode.trim(start).is_empty() { return false }
+  neighbors = start.char_list().last_items(1) + end.char_list().first_items(1)
+  not neighbors.all(c => c.is_space())
+}
+
+fn find_stray_hashes(written: [Str]) -> List<Mistake> {
+  advice = "to write a comment, start the line with # or put a space on each side of it"
+  var mistakes = List<Mistake>()
+  for index, text in written {
+    if first_hash_is_stray(text) { mistakes.push(Mistake { line_number: index + 1, advice }) }
+  }
+
+  mistakes
+}
+
+// The alphabet's mistakes come first, and then all the rest by line. A line with a stray # is
+// listed for that alone, since cutting it there may have caused its other mistake.
+fn list_mistakes(
+  take in_alphabet: List<Mistake>,
+  take others: List<Mistake>,
+  take stray_hashes: List<Mistake>,
+) -> List<Mistake> {
+  cut_lines = Set.of(stray_hashes.map(mistake => mistake.line_number))
+  in_alphabet.retain(mistake => not cut_lines.has(mistake.line_number))
+  others.retain(mistake => not cut_lines.has(mistake.line_number))
+  others.append(stray_hashes)
+  others.sort_by_int(mistake => mistake.line_number)
+  in_alphabet + others
+}
+
 // Fails with one mistake for each line that has any.
 pub fn parse(text: Str) -> Language fails Mistakes {
+  // A line with a stray # is still read, so that those that rely on it aren't listed too.
+  written = split_lines(text)
   var lines = List<Line>()
-  for index, written in split_lines(text) {
-    if parse_line(index + 1, written) is some(line) { lines.push(line) }
+  for index, each in written {
+    if parse_line(index + 1, each) is some(line) { lines.push(line) }
   }
 
   // The alphabet is read first, so that a group at the foot of the file applies to the words above.
-  var alphabet = Alphabet(), mistakes = List<Mistake>()
+  var in_alphabet = List<Mistake>(), others = List<Mistake>()
+  var reader = Reader { alphabet: read_alphabet(lines, edit in_alphabet) }
   for line in lines {
-    if line.heading != ["units"] { continue }
-    add_units(edit alphabet, line.body) catch e { line.report(e, edit mistakes) }
+    reader.add_line(line) catch e { others.push(line.mistake(e)) }
   }
 
-  for line in lines {
-    ["typed", written] = line.heading else continue
-    add_typed_form(edit alphabet, written, line.body) catch e { line.report(e, edit mistakes) }
-  }
-
-  var reader = Reader { alphabet }
-  for line in lines {
-    // A line with a stray # is still read, so that those that rely on it aren't listed too.
-    if line.has_stray_hash {
-      advice = "to write a comment, start the line with # or put a space on each side of it"
-      mistakes.push(Mistake { line_number: line.number, advice })
-    }
-
-    reader.add_line(line) catch e { line.report(e, edit mistakes) }
-  }
-
+  mistakes = list_mistakes(in_alphabet, others, find_stray_hashes(written))
   if not mistakes.is_empty() { fail Mistakes { all: mistakes } }
   Language(reader.alphabet, reader.lessons, reader.words, reader.sentences)
 }
