@@ -2,7 +2,7 @@
 import unicode
 import ./language { Language, has_no_repeats, spells_all }
 import ./lessons { Lesson, LessonNumber }
-import ./sentence { Sentence, is_punctuation }
+import ./sentence { Sentence }
 import ./spelling { Alphabet, Spelling, Unit, Word }
 
 pub data Mistake { line_number: Int, advice: Text }
@@ -137,36 +137,13 @@ fn Reader.add_sight_words(edit self, number: LessonNumber, body: Str) {
   lesson.sight_words.append(spellings)
 }
 
-// A lost line break may leave no space, as in "Ana.units".
-fn after_last_mark(text: Str) -> Text {
-  unicode.lower(unicode.split_suffix_where(text, c => not is_punctuation(c)).1)
-}
-
-// The other headings have a lesson's number, which no sentence can have.
-fn ends_with_heading(text: Str) -> Bool {
-  match unicode.words(text).last_items(2).map(after_last_mark) {
-    [.., "units" | "words" | "sentence"] | ["typed", _] => true
-    else => false
-  }
-}
-
-fn has_heading(body: Str) -> Bool {
-  (before_colon, some(_)) = body.cut_last(':') else return false
-  before_colon.replace("|", "").split(':').any(ends_with_heading)
-}
-
 fn Reader.add_sentence(edit self, body: Str) {
-  if has_heading(body) {
-    fail BadLine {
-      advice: "the sentence has a heading such as 'words:' in it: start a new line there",
-    }
-  }
-
   sentence = Sentence.read(@alphabet, body) catch e { fail BadLine { advice: e.advice() } }
   for word in sentence.words { @note_split(word) }
   if @texts.add(sentence.text) { @sentences.push(sentence) }
 }
 
+// A new heading that has no number has to be added to `sentence.ends_with_heading` too.
 fn Reader.add_line(edit self, line: Line) {
   match line.heading {
     ["units"] | ["typed", _] => {}  // `read_alphabet` has read these already.

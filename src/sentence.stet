@@ -17,7 +17,7 @@ const max_stars = max_sentence_bytes / 2
 
 // Anything else in a sentence, such as a digit, has to be read, and so is held to be part of a
 // word.
-pub fn is_punctuation(c: Char) -> Bool {
+fn is_punctuation(c: Char) -> Bool {
   c is '.' | ',' | '!' | '?' | ';' | ':' | '"' | '“' | '”' | '(' | ')' | '…'
 }
 
@@ -71,33 +71,80 @@ pub type Sentence {
   claim @words == @tokens.filter_map(token => token.word)
   claim @word_ends == ends_of_words(@tokens)
 
-pub type SentenceError = no_words | too_long | single_quotes | misspelled(Text, SpellingError)
+// All that refuses a sentence by itself, in the order that `Sentence.read` looks for it.
+pub type SentenceError =
+  | heading
+  | single_quotes
+  | misspelled(Text, SpellingError)
+  | too_long
+  | no_words
 
 pub fn SentenceError.advice(self) -> Text {
   match self {
-    :no_words => "the sentence has no words"
-    :too_long => "the sentence is too long for a reply: the most is {max_sentence_bytes} bytes"
+    :heading => "the sentence has a heading such as 'words:' in it: start a new line there"
     :single_quotes => "single quotes look like apostrophes: use double quotes"
     :misspelled(written, error) => "'{written}' {error.advice()}"
+    :too_long => "the sentence is too long for a reply: the most is {max_sentence_bytes} bytes"
+    :no_words => "the sentence has no words"
   }
 }
+
+// The word of what stands between two spaces, as it was written. It's empty if there's none.
+fn without_punctuation(written: Str) -> Str { unicode.trim_where(written, is_punctuation) }
 
 fn read_token(alphabet: Alphabet, written: Str) -> Token fails SentenceError {
   claim if succeeds and result.word is some(word) { alphabet.spells(word) }
   claim if succeeds { result.is_all_of(written) }
 
-  letters = unicode.trim_where(written, is_punctuation)
+  letters = without_punctuation(written)
   if letters.is_empty() { return Token { opening: written, word: none, closing: "" } }
   (opening, some(closing)) = written.cut_text(letters) else panic("trimming leaves a part of it")
   word = alphabet.read_word(letters) catch e { fail :misspelled(letters, e) }
   Token { opening, word, closing }
 }
 
+// Whether a word as written, which may be misspelled, begins with an apostrophe that isn't part of
+// a group such as 'b.
+fn begins_with_lone_apostrophe(alphabet: Alphabet, written: Str) -> Bool {
+  // No word has room for a longer group, and looking for one could take minutes.
+  letters =
+    spelling.normalize(written.trim_chars("|").cut('|').0.first_bytes(spelling.max_word_bytes))
+  if not letters.starts_with("'") { return false }
+  for end in 2..=letters.size {
+    if letters.slice(0, end) is some(group) and alphabet.has(group) { return false }
+  }
+
+  true
+}
+
+fn ends_with_apostrophe(written: Str) -> Bool {
+  spelling.normalize(written.trim_chars("|")).ends_with("'")
+}
+
 // A single quote would be read as part of its word, and could turn ng into ng'.
 fn has_single_quotes(alphabet: Alphabet, written: Str) -> Bool {
-  words = unicode.words(written).map(part => unicode.trim_where(part, is_punctuation))
-  first = words.find_where(word => alphabet.begins_with_lone_apostrophe(word)) else return false
-  words[first..].any(spelling.ends_with_apostrophe)
+  words = unicode.words(written).map(each => without_punctuation(each))
+  first = words.find_where(word => begins_with_lone_apostrophe(alphabet, word)) else return false
+  words[first..].any(ends_with_apostrophe)
+}
+
+// A lost line break may leave no space, as in "Ana.units".
+fn after_last_mark(text: Str) -> Text {
+  unicode.lower(unicode.split_suffix_where(text, c => not is_punctuation(c)).1)
+}
+
+// A file's other headings have a lesson's number, which no sentence can have.
+fn ends_with_heading(text: Str) -> Bool {
+  match unicode.words(text).last_items(2).map(after_last_mark) {
+    [.., "units" | "words" | "sentence"] | ["typed", _] => true
+    else => false
+  }
+}
+
+// A heading shows that the line break after the sentence was lost.
+fn has_heading(written: Str) -> Bool {
+  (before_colon, some(_)) = written.cut_last(':') else return false
+  before_colon.replace("|", "").split(':').any(ends_with_heading)
 }
 
 pub fn Sentence.read(alphabet: Alphabet, written: Str) -> Sentence fails SentenceError {
@@ -111,7 +158,8 @@ pub fn Sentence.read(alphabet: Alphabet, written: Str) -> Sentence fails Sentenc
       and every at, part in unicode.words(written) { result.tokens[at].is_all_of(part) }
   }
 
-  // This comes first, since a quote can also make its word look misspelled.
+  // These come first, since either can also make a word look misspelled.
+  if has_heading(written) { fail :heading }
   if has_single_quotes(alphabet, written) { fail :single_quotes }
   tokens = unicode.words(written).map(each => read_token(alphabet, each))
   text = SentenceText.of(tokens.map(token => token.text()).join(" ")) else fail :too_long

@@ -378,23 +378,6 @@ pub fn Alphabet.read_word(self, written: Str) -> Word fails SpellingError {
   Word { text, units, runs: proof_only(runs) }
 }
 
-// Whether a word as written, which may be misspelled, begins with an apostrophe that isn't part of
-// a group such as 'b.
-pub fn Alphabet.begins_with_lone_apostrophe(self, written: Str) -> Bool {
-  // No word has room for a longer group, and looking for one could take minutes.
-  letters = normalize(written.trim_chars("|").cut('|').0.first_bytes(max_word_bytes))
-  if not letters.starts_with("'") { return false }
-  for end in 2..=letters.size {
-    if letters.slice(0, end) is some(group) and @has(group) { return false }
-  }
-
-  true
-}
-
-pub fn ends_with_apostrophe(written: Str) -> Bool {
-  normalize(written.trim_chars("|")).ends_with("'")
-}
-
 // Letters with no cut among them are all in one piece.
 proof fn uncut_letters_share_a_piece(pieces: [Unit], group: Str, start: Int) {
   require not group.is_empty() and appears_at(pieces.join(""), group, start)
