@@ -163,8 +163,7 @@ Only tested:
 - Which single quotes, headings in a sentence and uses of `#` are refused.
 - That invisible characters change neither a request nor a language's name.
 - Which capitals, accents and apostrophes count as the same, how accents are left off, and which marks
-  are letters or punctuation. The proofs and the checks above take those from the top of
-  src/spelling.stet, and from `sentence.is_punctuation`.
+  are letters or punctuation. The proofs and the checks above take those from src/characters.stet.
 - The order of the words, of the sentences, and of the pairs of a kind.
 - That each datagram is taken from the socket whole and passed on to be answered, and how the rate
   limit counts.

@@ -1,11 +1,12 @@
 // Chooses an exercise for a class.
 part proofs/exercise
 
+import ./characters { bare }
 import ./language { Language }
 import ./lessons { Class, LessonRange, is_taught, is_taught_by_sight }
 import ./pairs { Pair, differ_by_one_sound }
 import ./sentence { Sentence, Starred }
-import ./spelling { Run, Unit, Word, bare }
+import ./spelling { Run, Unit, Word }
 
 pub data Exercise { words: List<Word>, pairs: List<Pair>, sentences: List<Starred> }
 

@@ -1,5 +1,6 @@
 // Reads the file that educators write for a language. README.md describes it.
 import unicode
+import ./characters { normalize }
 import ./language { Language, has_no_repeats, spells_all }
 import ./lessons { Lesson, LessonNumber }
 import ./sentence { Sentence }
@@ -41,7 +42,7 @@ fn add_units(edit alphabet: Alphabet, body: Str) {
 }
 
 fn read_unit(alphabet: Alphabet, written: Str) -> Unit {
-  unit = spelling.normalize(written)
+  unit = normalize(written)
   if not alphabet.has(unit) {
     fail BadLine { advice: "'{written}' isn't listed under units" }
   }
@@ -50,7 +51,7 @@ fn read_unit(alphabet: Alphabet, written: Str) -> Unit {
 }
 
 fn add_typed_form(edit alphabet: Alphabet, written: Str, body: Str) {
-  if alphabet.find_sound(spelling.normalize(written)) is not none {
+  if alphabet.find_sound(normalize(written)) is not none {
     fail BadLine { advice: "'{written}' already names a sound" }
   }
 

@@ -1,5 +1,6 @@
 // Reads a datagram as a teacher's request.
 import unicode
+import ./characters { normalize }
 import ./exercise { Topic }
 import ./lessons { LessonRange }
 import ./pages { PageNumber }
@@ -39,7 +40,7 @@ fn without_invisible(text: Str) -> Text {
 }
 
 // The form in which a language's name is matched, whether it's from a request or a file's name.
-pub fn language_name(written: Str) -> Text { spelling.normalize(without_invisible(written)) }
+pub fn language_name(written: Str) -> Text { normalize(without_invisible(written)) }
 
 // Returns none for what no teacher would have typed, which includes this server's own replies. Two
 // servers that refused each other's refusals would never stop.
@@ -67,7 +68,7 @@ fn parse_fields(text: Str, options: Options) -> Request? {
   Request {
     language: language_name(fields[0]),
     covered,
-    sound: spelling.normalize(fields[fields.size - 1]),
+    sound: normalize(fields[fields.size - 1]),
     options,
   }
 }

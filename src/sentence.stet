@@ -3,6 +3,7 @@
 part proofs/sentence
 
 import unicode
+import ./characters { is_punctuation, normalize }
 import ./lessons { Class }
 import ./spelling { Alphabet, SpellingError, Word }
 
@@ -14,12 +15,6 @@ pub type SentenceText = Text where it.size <= max_sentence_bytes
 // Words have spaces between them, so there's at most one for every two bytes. With this many stars,
 // a reply still has room for a word.
 const max_stars = max_sentence_bytes / 2
-
-// Anything else in a sentence, such as a digit, has to be read, and so is held to be part of a
-// word.
-fn is_punctuation(c: Char) -> Bool {
-  c is '.' | ',' | '!' | '?' | ';' | ':' | '"' | '“' | '”' | '(' | ')' | '…'
-}
 
 type Punctuation = Text where it.char_list().all(is_punctuation)
 
@@ -107,8 +102,7 @@ fn read_token(alphabet: Alphabet, written: Str) -> Token fails SentenceError {
 // a group such as 'b.
 fn begins_with_lone_apostrophe(alphabet: Alphabet, written: Str) -> Bool {
   // No word has room for a longer group, and looking for one could take minutes.
-  letters =
-    spelling.normalize(written.trim_chars("|").cut('|').0.first_bytes(spelling.max_word_bytes))
+  letters = normalize(written.trim_chars("|").cut('|').0.first_bytes(spelling.max_word_bytes))
   if not letters.starts_with("'") { return false }
   for end in 2..=letters.size {
     if letters.slice(0, end) is some(group) and alphabet.has(group) { return false }
@@ -117,9 +111,7 @@ fn begins_with_lone_apostrophe(alphabet: Alphabet, written: Str) -> Bool {
   true
 }
 
-fn ends_with_apostrophe(written: Str) -> Bool {
-  spelling.normalize(written.trim_chars("|")).ends_with("'")
-}
+fn ends_with_apostrophe(written: Str) -> Bool { normalize(written.trim_chars("|")).ends_with("'") }
 
 // A single quote would be read as part of its word, and could turn ng into ng'.
 fn has_single_quotes(alphabet: Alphabet, written: Str) -> Bool {

@@ -1,9 +1,9 @@
 // Splits words into a language's spelling units: its letters, and the groups of letters, such as
 // ny, that it reads as one sound. Nothing here knows what a class has been taught, so a group can't
 // fall apart into its letters for a class that hasn't met it.
-import unicode
+import ./characters { bare, can_be_typed_form, can_be_unit, is_accent, is_sound, normalize }
 
-// A letter or a group, in the form that `normalize` gives.
+// A letter or a group, in the form that `characters.normalize` gives.
 pub type Unit = Text
 
 pub type Spelling = List<Unit>
@@ -13,53 +13,8 @@ pub const max_word_bytes = 32
 
 pub type WordText = Text where it.size <= max_word_bytes
 
-// Besides the curled ones, there are letters that look just the same, such as the saltillo.
-fn looks_like_apostrophe(c: Char) -> Bool {
-  c is '‘' | '’' | '\u{2b9}' | '\u{2bb}' | '\u{2bc}' | '\u{2bd}' | '\u{2c8}' | '\u{a78c}'
-}
-
-// Gives one form to all the ways of typing a spelling. Phones and word processors change the case,
-// compose accents differently, and curl the apostrophe of ng'.
-pub fn normalize(text: Str) -> Text {
-  var normal = ""
-  for c in unicode.nfc(unicode.lower(text)).chars {
-    normal.push_char(if looks_like_apostrophe(c) { '\'' } else { c })
-  }
-
-  normal
-}
-
-fn is_accent(c: Char) -> Bool { unicode.category(c).label.starts_with("M") }
-
-// The letters without their accents, however those were typed.
-pub fn bare(text: Str) -> Text {
-  var letters = ""
-  for c in unicode.nfd(text).chars {
-    if not is_accent(c) { letters.push_char(c) }
-  }
-
-  unicode.nfc(letters)  // NFD also takes apart some letters that have no accent, as in Hangul.
-}
-
-// Unicode counts some invisible characters as letters or marks.
-fn is_spelling_char(c: Char) -> Bool {
-  (unicode.is_letter(c) or is_accent(c) or c is '\'' | '-') and not unicode.is_default_ignorable(c)
-}
-
-fn can_be_unit(text: Str) -> Bool { text.char_list().all(is_spelling_char) }
-
 // A language may list these as units, so that words like n'omu can be spelled.
 pub fn is_silent(unit: Unit) -> Bool { unit == "'" or unit == "-" }
-
-// An accent at the start would belong to the letter before it.
-fn is_sound(text: Str) -> Bool {
-  chars = text.char_list()
-  chars.any(unicode.is_letter) and not is_accent(chars[0])
-}
-
-fn can_be_typed_form(text: Str) -> Bool {
-  text.char_list().all(c => is_spelling_char(c) or c is '0'..='9' | '*' | '+')
-}
 
 // Finds a unit or a typed form by its bare letters. Of aa and áa, it keeps the first that's added.
 type BareIndex { groups: Map<Text, Text> = Map(), longest: Size = 0 }

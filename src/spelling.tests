@@ -1,3 +1,4 @@
+import unicode
 import ./helpers { alphabet_of }
 
 fn units_of(word: Str, units: Str = "a e o b g m n y ŋ é aa nn ny ng ng'") -> Text {
