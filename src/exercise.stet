@@ -3,7 +3,7 @@ part proofs/exercise
 
 import ./characters { bare }
 import ./language { Language }
-import ./lessons { Class, LessonRange, is_taught, is_taught_by_sight }
+import ./lessons { Class, Goal, LessonRange, is_taught, is_taught_by_sight }
 import ./pairs { Pair, differ_by_one_sound }
 import ./sentence { Sentence, Starred }
 import ./spelling { Run, Unit, Word }
@@ -13,6 +13,7 @@ pub data Exercise { words: List<Word>, pairs: List<Pair>, sentences: List<Starre
 pub data Counts { words: Size, pairs: Size, sentences: Size }
 
 // What a teacher asks for. Anything that would qualify with just the `earlier` lessons is left out.
+// Without `new` there are none of those, and nothing qualifies with no lessons.
 pub data Topic { covered: List<LessonRange>, sound: Unit, earlier: List<LessonRange> = [] }
 
 spec fn uses_taught_units(word: Word, language: Language, covered: [LessonRange]) -> Bool {
@@ -140,24 +141,18 @@ pub proof fn marked_letters_never_stand_for_a_group(
   spelling.accents_hide_no_group(language.alphabet, word, run, group)
 }
 
-fn is_new_word(word: Word, class: Class, earlier: Class, sound: Unit) -> Bool {
-  class.can_practise(sound, word) and not earlier.can_practise(sound, word)
+fn is_wanted_word(word: Word, goal: Goal) -> Bool {
+  goal.class.can_practise(goal.sound, word) and not goal.earlier.can_practise(goal.sound, word)
 }
 
-fn choose_words(
-  words: [Word],
-  class: Class,
-  earlier: Class,
-  sound: Unit,
-  most: Size,
-) -> List<Word> {
-  claim every word in result { words.has(word) and is_new_word(word, class, earlier, sound) }
-  claim result.size == min(most, words.count(word => is_new_word(word, class, earlier, sound)))
-  claim result == words.filter(word => is_new_word(word, class, earlier, sound)).first_items(most)
+fn choose_words(words: [Word], goal: Goal, most: Size) -> List<Word> {
+  claim every word in result { words.has(word) and is_wanted_word(word, goal) }
+  claim result.size == min(most, words.count(word => is_wanted_word(word, goal)))
+  claim result == words.filter(word => is_wanted_word(word, goal)).first_items(most)
 
   var chosen = List<Word>()
   for word in words {
-    if chosen.size < most and is_new_word(word, class, earlier, sound) { chosen.push(word) }
+    if chosen.size < most and is_wanted_word(word, goal) { chosen.push(word) }
   }
 
   chosen
@@ -168,40 +163,34 @@ fn suits(sentence: Sentence, class: Class, sound: Unit) -> Bool {
     and sentence.words.any(word => class.can_practise(sound, word))
 }
 
-fn is_new_sentence(sentence: Sentence, class: Class, earlier: Class, sound: Unit) -> Bool {
-  suits(sentence, class, sound) and not suits(sentence, earlier, sound)
+fn is_wanted_sentence(sentence: Sentence, goal: Goal) -> Bool {
+  suits(sentence, goal.class, goal.sound) and not suits(sentence, goal.earlier, goal.sound)
 }
 
-fn practice_in(sentence: Sentence, class: Class, sound: Unit) -> Size {
-  sentence.words.count(word => class.can_practise(sound, word))
+fn practice_in(sentence: Sentence, goal: Goal) -> Size {
+  sentence.words.count(word => goal.class.can_practise(goal.sound, word))
 }
 
 // The positions of the sentences that suit, those with the most practice first, and then the
 // earliest.
-fn rank_sentences(sentences: [Sentence], class: Class, earlier: Class, sound: Unit) -> List<Size> {
+fn rank_sentences(sentences: [Sentence], goal: Goal) -> List<Size> {
   claim every at in result { at < sentences.size }
-  claim every at, sentence in sentences {
-    result.has(at) == is_new_sentence(sentence, class, earlier, sound)
-  }
+  claim every at, sentence in sentences { result.has(at) == is_wanted_sentence(sentence, goal) }
 
   claim result.all_distinct(at => at)
 
   var ranked = List<(Size, Size)>()
   for at, sentence in sentences {
-    invariant every each in ranked {
-      each.0 < at and is_new_sentence(sentences[each.0], class, earlier, sound)
-    }
+    invariant every each in ranked { each.0 < at and is_wanted_sentence(sentences[each.0], goal) }
 
     invariant ranked.all_distinct(each => each.0)
     invariant every done in 0..at {
-      if is_new_sentence(sentences[done], class, earlier, sound) {
+      if is_wanted_sentence(sentences[done], goal) {
         any each in ranked { each.0 == done }
       }
     }
 
-    if is_new_sentence(sentence, class, earlier, sound) {
-      ranked.push((at, practice_in(sentence, class, sound)))
-    }
+    if is_wanted_sentence(sentence, goal) { ranked.push((at, practice_in(sentence, goal))) }
   }
 
   ranked.sort_by_int(((_, practice)) => -practice)
@@ -213,45 +202,47 @@ fn starred_at(sentences: [Sentence], at: Size, class: Class) -> Starred? {
   (try sentences.get(at)).starred_for(class)
 }
 
-fn choose_sentences(
-  sentences: [Sentence],
-  class: Class,
-  earlier: Class,
-  sound: Unit,
-  most: Size,
-) -> List<Starred> {
+fn choose_sentences(sentences: [Sentence], goal: Goal, most: Size) -> List<Starred> {
   claim result
-    == rank_sentences(sentences, class, earlier, sound)
-      .filter_map(at => starred_at(sentences, at, class))
+    == rank_sentences(sentences, goal)
+      .filter_map(at => starred_at(sentences, at, goal.class))
       .first_items(most)
   claim if sentences.all_distinct(each => each.text) {
     result.all_distinct(each => each.sentence.text)
   }
 
   claim every chosen in result {
-    sentences.has(chosen.sentence) and is_new_sentence(chosen.sentence, class, earlier, sound)
+    sentences.has(chosen.sentence) and is_wanted_sentence(chosen.sentence, goal)
   }
 
   claim every chosen in result {
     every word in chosen.sentence.words {
-      chosen.starred_words.has(word) != class.can_sound_out(word)
+      chosen.starred_words.has(word) != goal.class.can_sound_out(word)
     }
   }
 
   claim if result.size < most {
     every sentence in sentences {
-      if is_new_sentence(sentence, class, earlier, sound) {
+      if is_wanted_sentence(sentence, goal) {
         any chosen in result { chosen.sentence == sentence }
       }
     }
   }
 
-  ranked = rank_sentences(sentences, class, earlier, sound)
+  ranked = rank_sentences(sentences, goal)
   best = ranked.first_items(most)
-  starred = best.map(at => sentences[at].starred_for(class))
-  prove every place, at in best { starred_at(sentences, at, class) == starred[place] }
-  proof starred_in_order(sentences, class, ranked, starred)
+  starred = best.map(at => sentences[at].starred_for(goal.class))
+  prove every place, at in best { starred_at(sentences, at, goal.class) == starred[place] }
+  proof starred_in_order(sentences, goal.class, ranked, starred)
   starred
+}
+
+spec fn Topic.goal(self, language: Language) -> Goal {
+  Goal {
+    class: Class.after(language.lessons, @covered),
+    earlier: Class.after(language.lessons, @earlier),
+    sound: @sound,
+  }
 }
 
 // A topic's three lists, in full.
@@ -261,17 +252,14 @@ pub spec fn Topic.words(self, language: Language) -> [Word] {
 
 pub spec fn Topic.pairs(self, language: Language) -> [Pair] {
   opaque
-  class = Class.after(language.lessons, @covered)
-  earlier = Class.after(language.lessons, @earlier)
-  pairs.in_order(language.families, language.words, class, earlier, @sound)
+  pairs.in_order(language.families, language.words, @goal(language))
 }
 
 pub spec fn Topic.sentences(self, language: Language) -> [Starred] {
   opaque
-  class = Class.after(language.lessons, @covered)
-  earlier = Class.after(language.lessons, @earlier)
-  rank_sentences(language.sentences, class, earlier, @sound)
-    .filter_map(at => starred_at(language.sentences, at, class))
+  goal = @goal(language)
+  rank_sentences(language.sentences, goal)
+    .filter_map(at => starred_at(language.sentences, at, goal.class))
 }
 
 pub data UntaughtSound {}
@@ -352,14 +340,14 @@ pub fn choose(language: Language, topic: Topic, most: Counts) -> Exercise {
 
   class = Class.after(language.lessons, topic.covered)
   if not class.units.has(topic.sound) { fail UntaughtSound {} }
-  earlier = Class.after(language.lessons, topic.earlier)
+  goal = Goal { class, earlier: Class.after(language.lessons, topic.earlier), sound: topic.sound }
 
-  proof topic_is_followed(language, topic, class, earlier)
-  proof lessons_are_followed(class, language, topic.covered, topic.sound)
+  proof topic_is_followed(language, topic, goal)
+  proof lessons_are_followed(goal.class, language, topic.covered, topic.sound)
   Exercise {
-    words: choose_words(language.words, class, earlier, topic.sound, most.words),
-    pairs: pairs.choose(language.families, language.words, class, earlier, topic.sound, most.pairs),
-    sentences: choose_sentences(language.sentences, class, earlier, topic.sound, most.sentences),
+    words: choose_words(language.words, goal, most.words),
+    pairs: pairs.choose(language.families, language.words, goal, most.pairs),
+    sentences: choose_sentences(language.sentences, goal, most.sentences),
   }
 }
 

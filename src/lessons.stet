@@ -89,3 +89,8 @@ pub fn Class.can_read(self, word: Word) -> Bool {
 pub fn Class.can_practise(self, sound: Unit, word: Word) -> Bool {
   word.units.has(sound) and @can_sound_out(word)
 }
+
+// What an exercise is chosen for: practice of `sound` that `class` can read, and that the `earlier`
+// class couldn't. Without `new`, the earlier class has had no lessons. It can't sound out any word,
+// and so nothing is left out.
+pub data Goal { class: Class, earlier: Class, sound: Unit }

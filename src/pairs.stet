@@ -1,7 +1,7 @@
 // Finds pairs of words that differ by one sound, such as lima and luma.
 part proofs/pairs
 
-import ./lessons { Class }
+import ./lessons { Goal }
 import ./spelling { Unit, Word, is_silent }
 
 // `word` has the sound that's being practised.
@@ -112,12 +112,12 @@ fn Pair.is_of(self, a: Word, b: Word) -> Bool {
     or (@word.units == b.units and @partner.units == a.units)
 }
 
-pub spec fn Pair.suits(self, words: [Word], class: Class, earlier: Class, sound: Unit) -> Bool {
+pub spec fn Pair.suits(self, words: [Word], goal: Goal) -> Bool {
   words.has(@word)
     and words.has(@partner)
-    and class.can_practise(sound, @word)
-    and class.can_sound_out(@partner)
-    and not (earlier.can_sound_out(@word) and earlier.can_sound_out(@partner))
+    and goal.class.can_practise(goal.sound, @word)
+    and goal.class.can_sound_out(@partner)
+    and not (goal.earlier.can_sound_out(@word) and goal.earlier.can_sound_out(@partner))
     and differ_by_one_sound(@word, @partner)
 }
 
@@ -138,23 +138,24 @@ type Kind = contrasting | sharing
 // How many of a family's pairs it's asked for.
 type Share = first | all
 
-// A pair is left out if the `earlier` class could sound out both of its words.
-type Search { words: [Word], class: read Class, earlier: read Class, sound: Unit }
+// A pair is left out if the goal's `earlier` class could sound out both of its words.
+type Search { words: [Word], goal: read Goal }
 
 fn Search.can_lead(self, word: Word, gap: Size, kind: Kind) -> Bool {
-  (word.units.get(gap) == @sound) == (kind is :contrasting) and @class.can_practise(@sound, word)
+  (word.units.get(gap) == @goal.sound) == (kind is :contrasting)
+    and @goal.class.can_practise(@goal.sound, word)
 }
 
 fn Search.can_follow(self, partner: Word, gap: Size) -> Bool {
-  partner.units.get(gap) != @sound and @class.can_sound_out(partner)
+  partner.units.get(gap) != @goal.sound and @goal.class.can_sound_out(partner)
 }
 
 fn Search.is_new(self, word: Word) -> Bool {
-  not @earlier.can_sound_out(word) and @class.can_sound_out(word)
+  not @goal.earlier.can_sound_out(word) and @goal.class.can_sound_out(word)
 }
 
 fn Search.may_have_pairs(self, family: Family) -> Bool {
-  family.members.any(at => @class.can_practise(@sound, @words[at]))
+  family.members.any(at => @goal.class.can_practise(@goal.sound, @words[at]))
     and family.members.any(at => @is_new(@words[at]))
 }
 
@@ -164,7 +165,7 @@ spec fn Search.pair_at(self, at: Size, other: Size, gap: Size, kind: Kind) -> [P
   partner = @words.get(other) else return []
   is_wanted = @can_lead(word, gap, kind)
     and @can_follow(partner, gap)
-    and not (@earlier.can_sound_out(word) and @earlier.can_sound_out(partner))
+    and not (@goal.earlier.can_sound_out(word) and @goal.earlier.can_sound_out(partner))
     and differ_only_at(word, partner, gap)
   if is_wanted { [Pair { word, partner }] } else { [] }
 }
@@ -192,14 +193,8 @@ spec fn extended(chosen: [Pair], offers: [Pair]) -> [Pair] {
 }
 
 // All the pairs, however many are asked for.
-pub spec fn in_order(
-  families: [Family],
-  words: [Word],
-  class: Class,
-  earlier: Class,
-  sound: Unit,
-) -> [Pair] {
-  search = Search { words, class, earlier, sound }
+pub spec fn in_order(families: [Family], words: [Word], goal: Goal) -> [Pair] {
+  search = Search { words, goal }
   first = extended([], search.round(families, :contrasting, :first))
   contrasting = extended(first, search.round(families, :contrasting, :all))
   next = extended(contrasting, search.round(families, :sharing, :first))
@@ -222,7 +217,7 @@ fn Search.add_pairs(
   partners = family.members.filter(at => @can_follow(@words[at], family.gap))
 
   // Trying every old word against every other would take too long in a large family.
-  new_partners = partners.filter(at => not @earlier.can_sound_out(@words[at]))
+  new_partners = partners.filter(at => not @goal.earlier.can_sound_out(@words[at]))
   spec all = @offers(family, kind, :all)
   spec var seen = List<Pair>()
   for done, at in family.members {
@@ -233,7 +228,7 @@ fn Search.add_pairs(
 
     word = @words[at]
     if not @can_lead(word, family.gap, kind) { continue }
-    others = if @earlier.can_sound_out(word) { new_partners[..] } else { partners[..] }
+    others = if @goal.earlier.can_sound_out(word) { new_partners[..] } else { partners[..] }
     prove @led_by(at, others, family.gap, kind)
         == @led_by(at, family.members, family.gap, kind) by {
       no_partner_is_missed(self, at, family, kind)
@@ -288,36 +283,29 @@ fn Search.add_round(
 // Returns the first `most` pairs, as a language may have billions. Pairs that contrast the sound
 // come first, and then those that have it in both words. For variety, every family is asked for one
 // pair of a kind before any is asked for the rest.
-pub fn choose(
-  families: [Family],
-  words: [Word],
-  class: Class,
-  earlier: Class,
-  sound: Unit,
-  most: Size,
-) -> List<Pair> {
+pub fn choose(families: [Family], words: [Word], goal: Goal, most: Size) -> List<Pair> {
   proved require have_every_pair(families, words)
-  claim result == in_order(families, words, class, earlier, sound).first_items(most)
-  claim every pair in result { pair.suits(words, class, earlier, sound) }
+  claim result == in_order(families, words, goal).first_items(most)
+  claim every pair in result { pair.suits(words, goal) }
   claim result.size <= most and are_distinct(result)
 
   // A pair is only left out if there are enough others.
   claim if result.size < most {
     every pair: Pair {
-      if pair.suits(words, class, earlier, sound) { has_pair(result, pair.word, pair.partner) }
+      if pair.suits(words, goal) { has_pair(result, pair.word, pair.partner) }
     }
   }
 
   // One that doesn't contrast the sound comes after all that do.
   claim every at, sent in result {
-    sent.contrasts(sound) or every pair: Pair {
-      if pair.suits(words, class, earlier, sound) and pair.contrasts(sound) {
+    sent.contrasts(goal.sound) or every pair: Pair {
+      if pair.suits(words, goal) and pair.contrasts(goal.sound) {
         has_pair(result[..at], pair.word, pair.partner)
       }
     }
   }
 
-  search = Search { words, class, earlier, sound }
+  search = Search { words, goal }
   proof none_is_missed(search, families)
   proof rounds_may_stop_short(search, families, most)
   var chosen = List<Pair>(), useful = List<read Family>()

@@ -1,5 +1,5 @@
 import ./language_file
-import ./lessons { LessonRange }
+import ./lessons { Class, LessonRange }
 
 // The class knows every unit but o and ng.
 fn pairs_for(sound: Str, words: Str, most: Size = 3, known_before: Str = "") -> Text {
@@ -9,7 +9,7 @@ fn pairs_for(sound: Str, words: Str, most: Size = 3, known_before: Str = "") -> 
   )
   class = Class.after(language.lessons, [LessonRange { first: 1, last: 2 }])
   earlier = Class.after(language.lessons, [LessonRange { first: 3, last: 3 }])
-  choose(language.families, language.words, class, earlier, sound, most)
+  choose(language.families, language.words, Goal { class, earlier, sound }, most)
     .map(pair => "{pair.word.text}/{pair.partner.text}")
     .join(" ")
 }

@@ -32,21 +32,21 @@ proof fn lessons_are_followed(
   prove every word: Word { class.can_read(word) == is_readable(word, language, covered) }
 }
 
-proof fn topic_is_followed(language: Language, topic: Topic, class: Class, earlier: Class) {
-  require has_covered(class, language, topic.covered)
-    and has_covered(earlier, language, topic.earlier)
-  claim language.words.filter(word => is_new_word(word, class, earlier, topic.sound))
-    == topic.words(language)
+proof fn topic_is_followed(language: Language, topic: Topic, goal: Goal) {
+  require has_covered(goal.class, language, topic.covered)
+    and has_covered(goal.earlier, language, topic.earlier)
+    and goal.sound == topic.sound
+  claim language.words.filter(word => is_wanted_word(word, goal)) == topic.words(language)
   claim every pair: Pair {
-    pair.suits(language.words, class, earlier, topic.sound) == topic.wants_pair(language, pair)
+    pair.suits(language.words, goal) == topic.wants_pair(language, pair)
   }
 
   claim every each in language.sentences {
-    is_new_sentence(each, class, earlier, topic.sound) == topic.wants_sentence(language, each)
+    is_wanted_sentence(each, goal) == topic.wants_sentence(language, each)
   }
 
-  lessons_are_followed(class, language, topic.covered, topic.sound)
-  lessons_are_followed(earlier, language, topic.earlier, topic.sound)
+  lessons_are_followed(goal.class, language, topic.covered, topic.sound)
+  lessons_are_followed(goal.earlier, language, topic.earlier, topic.sound)
 }
 
 // Starring just the first few sentences gives the start of what starring them all would.

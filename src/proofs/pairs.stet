@@ -83,7 +83,7 @@ proof fn rounds_may_stop_short(search: Search, families: [Family], most: Size) {
   spec first = extended([], search.round(families, :contrasting, :first))
   spec second = extended(first.first_items(most), search.round(families, :contrasting, :all))
   spec third = extended(second.first_items(most), search.round(families, :sharing, :first))
-  spec all = in_order(families, search.words, search.class, search.earlier, search.sound)
+  spec all = in_order(families, search.words, search.goal)
   claim extended(third.first_items(most), search.round(families, :sharing, :all)).first_items(most)
     == all.first_items(most)
   claim first.is_prefix_of(all)
@@ -95,10 +95,10 @@ proof fn no_partner_is_missed(search: Search, at: Size, family: Family, kind: Ki
   spec partners = family.members.filter(other => search.can_follow(search.words[other], family.gap))
   spec all = search.led_by(at, family.members, family.gap, kind)
   claim search.led_by(at, partners, family.gap, kind) == all
-  claim if search.earlier.can_sound_out(search.words[at]) {
+  claim if search.goal.earlier.can_sound_out(search.words[at]) {
     search.led_by(
       at,
-      partners.filter(other => not search.earlier.can_sound_out(search.words[other])),
+      partners.filter(other => not search.goal.earlier.can_sound_out(search.words[other])),
       family.gap,
       kind,
     ) == all
@@ -109,10 +109,10 @@ proof fn no_partner_is_missed(search: Search, at: Size, family: Family, kind: Ki
     other => search.can_follow(search.words[other], family.gap),
     other => search.pair_at(at, other, family.gap, kind),
   )
-  if search.earlier.can_sound_out(search.words[at]) {
+  if search.goal.earlier.can_sound_out(search.words[at]) {
     filter_flat_map(
       partners,
-      other => not search.earlier.can_sound_out(search.words[other]),
+      other => not search.goal.earlier.can_sound_out(search.words[other]),
       other => search.pair_at(at, other, family.gap, kind),
     )
   }
@@ -123,7 +123,8 @@ proof fn skipped_family_offers_nothing(search: Search, family: Family) {
     every share: Share {
       if not search.offers(family, kind, share).is_empty() {
         any at in family.members {
-          at < search.words.size and search.class.can_practise(search.sound, search.words[at])
+          at < search.words.size
+            and search.goal.class.can_practise(search.goal.sound, search.words[at])
         }
           and any at in family.members {
             at < search.words.size and search.is_new(search.words[at])
@@ -140,7 +141,7 @@ proof fn keeps_each_offer_once(chosen: [Pair], offers: [Pair]) {
   claim every pair in offers { has_pair(all, pair.word, pair.partner) }
 }
 
-spec fn Search.wants(self, pair: Pair) -> Bool { pair.suits(@words, @class, @earlier, @sound) }
+spec fn Search.wants(self, pair: Pair) -> Bool { pair.suits(@words, @goal) }
 
 proof fn has_each_part<T: Exact>(items: [T], offers: fn(T) -> [Pair]) {
   claim every item in items {
@@ -154,17 +155,17 @@ proof fn has_each_part<T: Exact>(items: [T], offers: fn(T) -> [Pair]) {
 
 proof fn offers_suit(search: Search, families: [Family], kind: Kind, share: Share) {
   claim every pair in search.round(families, kind, share) {
-    search.wants(pair) and (kind is :sharing or pair.contrasts(search.sound))
+    search.wants(pair) and (kind is :sharing or pair.contrasts(search.goal.sound))
   }
 
   prove every family in families {
     every pair in search.offers(family, kind, :all) {
-      search.wants(pair) and (kind is :sharing or pair.contrasts(search.sound))
+      search.wants(pair) and (kind is :sharing or pair.contrasts(search.goal.sound))
     }
   } by {
     prove every at in family.members {
       if search.led_by(at, family.members, family.gap, kind).has(pair) {
-        search.wants(pair) and (kind is :sharing or pair.contrasts(search.sound))
+        search.wants(pair) and (kind is :sharing or pair.contrasts(search.goal.sound))
       }
     } by {
       has_each_part(family.members, other => search.pair_at(at, other, family.gap, kind))
@@ -193,7 +194,7 @@ proof fn is_in_round(
 proof fn is_offered(search: Search, families: [Family], pair: Pair) {
   require have_every_pair(families, search.words) and search.wants(pair)
   claim has_pair(search.round(families, :contrasting, :all), pair.word, pair.partner)
-    or (not pair.contrasts(search.sound)
+    or (not pair.contrasts(search.goal.sound)
       and has_pair(search.round(families, :sharing, :all), pair.word, pair.partner))
 
   at = search.words.find(pair.word) else return
@@ -209,9 +210,9 @@ proof fn is_offered(search: Search, families: [Family], pair: Pair) {
       and each.members.has(at)
       and each.members.has(other)
   ) else return
-  if pair.word.units[family.gap] == search.sound {
+  if pair.word.units[family.gap] == search.goal.sound {
     is_in_round(search, families, family, at, other, :contrasting)
-  } else if pair.partner.units[family.gap] == search.sound {
+  } else if pair.partner.units[family.gap] == search.goal.sound {
     is_in_round(search, families, family, other, at, :contrasting)
   } else {
     is_in_round(search, families, family, at, other, :sharing)
@@ -221,7 +222,7 @@ proof fn is_offered(search: Search, families: [Family], pair: Pair) {
 proof fn none_is_missed(search: Search, families: [Family]) {
   require have_every_pair(families, search.words)
 
-  spec all = in_order(families, search.words, search.class, search.earlier, search.sound)
+  spec all = in_order(families, search.words, search.goal)
   claim are_distinct(all)
   claim every pair in all { search.wants(pair) }
   claim every pair: Pair {
@@ -229,8 +230,8 @@ proof fn none_is_missed(search: Search, families: [Family]) {
   }
 
   claim every at, sent in all {
-    sent.contrasts(search.sound) or every pair: Pair {
-      if search.wants(pair) and pair.contrasts(search.sound) {
+    sent.contrasts(search.goal.sound) or every pair: Pair {
+      if search.wants(pair) and pair.contrasts(search.goal.sound) {
         has_pair(all[..at], pair.word, pair.partner)
       }
     }
@@ -243,7 +244,7 @@ proof fn none_is_missed(search: Search, families: [Family]) {
   keeps_each_offer_once(first, search.round(families, :contrasting, :all))
   offers_suit(search, families, :contrasting, :first)
   offers_suit(search, families, :contrasting, :all)
-  prove every pair in contrasting { search.wants(pair) and pair.contrasts(search.sound) }
+  prove every pair in contrasting { search.wants(pair) and pair.contrasts(search.goal.sound) }
   keeps_each_offer_once(contrasting, search.round(families, :sharing, :first))
   keeps_each_offer_once(next, search.round(families, :sharing, :all))
   offers_suit(search, families, :sharing, :first)
@@ -252,7 +253,7 @@ proof fn none_is_missed(search: Search, families: [Family]) {
   prove every pair: Pair {
     if search.wants(pair) {
       has_pair(contrasting, pair.word, pair.partner)
-        or (not pair.contrasts(search.sound) and has_pair(all, pair.word, pair.partner))
+        or (not pair.contrasts(search.goal.sound) and has_pair(all, pair.word, pair.partner))
     }
   } by {
     is_offered(search, families, pair)
