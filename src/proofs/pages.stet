@@ -49,7 +49,7 @@ proof fn nothing_is_lost(rest: Exercise, number: Int) {
   if page.has_more { nothing_is_lost(left_after(rest, page.exercise), number + 1) }
 }
 
-proof fn each_can_be_read(rest: Exercise, number: Int, language: Language, topic: Topic) {
+pub proof fn each_can_be_read(rest: Exercise, number: Int, language: Language, topic: Topic) {
   require rest.can_be_read(language, topic.covered)
   decreases 99 - number
   claim every each in pages_from(rest, number) {
@@ -90,7 +90,7 @@ proof fn ends_of_lists_are_unseen(few: Exercise, all: Exercise, number: Int, cou
 }
 
 // A request only chooses enough for its own page, and gets the same page as if it had chosen all.
-proof fn needs_no_more(language: Language, topic: Topic, chosen: Exercise, count: PageCount) {
+pub proof fn needs_no_more(language: Language, topic: Topic, chosen: Exercise, count: PageCount) {
   require chosen.words == topic.words(language).first_items(needed_for(count).words)
   require chosen.pairs == topic.pairs(language).first_items(needed_for(count).pairs)
   require chosen.sentences == topic.sentences(language).first_items(needed_for(count).sentences)
