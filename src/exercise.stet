@@ -146,8 +146,6 @@ fn is_wanted_word(word: Word, goal: Goal) -> Bool {
 }
 
 fn choose_words(words: [Word], goal: Goal, most: Size) -> List<Word> {
-  claim every word in result { words.has(word) and is_wanted_word(word, goal) }
-  claim result.size == min(most, words.count(word => is_wanted_word(word, goal)))
   claim result == words.filter(word => is_wanted_word(word, goal)).first_items(most)
 
   var chosen = List<Word>()
@@ -197,7 +195,9 @@ fn rank_sentences(sentences: [Sentence], goal: Goal) -> List<Size> {
   ranked.map(((at, _)) => at)
 }
 
-// Claims star a sentence through this, since a proof can read a call that doesn't return as none.
+// How the claims star a sentence. They can't call `starred_for` itself, since it isn't proved never
+// to panic, and a list of its results would need that. This function's result is optional, so the
+// prover reads a panic as none. The code that runs doesn't call it.
 fn starred_at(sentences: [Sentence], at: Size, class: Class) -> Starred? {
   (try sentences.get(at)).starred_for(class)
 }
@@ -264,15 +264,9 @@ pub spec fn Topic.sentences(self, language: Language) -> [Starred] {
 
 pub data UntaughtSound {}
 
+// Returns the start of each of the topic's three lists.
 pub fn choose(language: Language, topic: Topic, most: Counts) -> Exercise {
   claim succeeds == is_taught(topic.sound, language.lessons, topic.covered)
-
-  // The words are the educator's, have the sound, and use only taught units.
-  claim if succeeds {
-    every word in result.words {
-      language.words.has(word) and topic.wants_word(language, word)
-    }
-  }
 
   // Each list begins the same way, however much of it is asked for.
   claim if succeeds {
@@ -281,29 +275,28 @@ pub fn choose(language: Language, topic: Topic, most: Counts) -> Exercise {
       and result.sentences == topic.sentences(language).first_items(most.sentences)
   }
 
+  // Nothing comes twice.
   claim if succeeds {
     result.words.all_distinct(word => word.units)
+      and pairs.are_distinct(result.pairs)
       and result.sentences.all_distinct(sent => sent.sentence.text)
   }
 
-  // If there's such a word, the exercise has one.
-  claim if succeeds and most.words > 0 and result.words.is_empty() {
-    every word in language.words { not topic.wants_word(language, word) }
-  }
+  // `Topic.words` is just the words that qualify, so those need no more claims. The other two lists
+  // only say what order things come in, and the rest of the claims say what's in them.
 
+  // Each pair qualifies, and one that does is only left out if there are enough others.
   claim if succeeds {
     every pair in result.pairs { topic.wants_pair(language, pair) }
   }
 
-  // A pair is only left out if there are enough others.
-  claim if succeeds { pairs.are_distinct(result.pairs) }
   claim if succeeds and result.pairs.size < most.pairs {
     every pair: Pair {
       if topic.wants_pair(language, pair) { pairs.has_pair(result.pairs, pair.word, pair.partner) }
     }
   }
 
-  // One that doesn't contrast the sound comes after all that do.
+  // A pair that doesn't contrast the sound comes after all that do.
   claim if succeeds {
     every at, sent in result.pairs {
       sent.contrasts(topic.sound) or every pair: Pair {
