@@ -280,6 +280,46 @@ fn Search.add_round(
   }
 }
 
+// Does what `add_round` would for each family's first contrasting pair, and returns the families
+// that may have pairs, so that the later rounds needn't look at the others again. Picking those out
+// beforehand would mean reading every family, when the first few usually give enough pairs.
+fn Search.add_first_round(
+  self,
+  edit chosen: List<Pair>,
+  families: [Family],
+  most: Size,
+) -> List<read Family> {
+  proved require chosen.is_empty()
+  claim chosen == extended([], @round(families, :contrasting, :first)).first_items(most)
+
+  // If more pairs are needed, the families that were left out have none to give.
+  claim if chosen.size < most {
+    every kind: Kind {
+      every share: Share { @round(result, kind, share) == @round(families, kind, share) }
+    }
+  }
+
+  var promising = List<read Family>()
+  for done, family in families {
+    invariant chosen
+      == extended([], @round(families[..done], :contrasting, :first)).first_items(most)
+    invariant every kind: Kind {
+      every share: Share {
+        @round(promising, kind, share) == @round(families[..done], kind, share)
+      }
+    }
+
+    proof next_in_round(self, [], families, done, :contrasting, :first, most)
+    proof skipped_family_offers_nothing(self, family)
+    if chosen.size >= most { break }
+    if not @may_have_pairs(family) { continue }
+    promising.push(family)
+    @add_pairs(edit chosen, family, :contrasting, :first, most)
+  }
+
+  promising
+}
+
 // Returns the first `most` pairs, as a language may have billions. Pairs that contrast the sound
 // come first, and then those that have it in both words. For variety, every family is asked for one
 // pair of a kind before any is asked for the rest.
@@ -308,26 +348,11 @@ pub fn choose(families: [Family], words: [Word], goal: Goal, most: Size) -> List
   search = Search { words, goal }
   proof none_is_missed(search, families)
   proof rounds_may_stop_short(search, families, most)
-  var chosen = List<Pair>(), useful = List<read Family>()
-  for done, family in families {
-    invariant chosen
-      == extended([], search.round(families[..done], :contrasting, :first)).first_items(most)
-    invariant every kind: Kind {
-      every share: Share {
-        search.round(useful, kind, share) == search.round(families[..done], kind, share)
-      }
-    }
-
-    proof next_in_round(search, [], families, done, :contrasting, :first, most)
-    proof skipped_family_offers_nothing(search, family)
-    if chosen.size >= most { return chosen }
-    if not search.may_have_pairs(family) { continue }
-    useful.push(family)
-    search.add_pairs(edit chosen, family, :contrasting, :first, most)
-  }
-
-  search.add_round(edit chosen, useful, :contrasting, :all, most)
-  search.add_round(edit chosen, useful, :sharing, :first, most)
-  search.add_round(edit chosen, useful, :sharing, :all, most)
+  var chosen = List<Pair>()
+  promising = search.add_first_round(edit chosen, families, most)
+  if chosen.size >= most { return chosen }
+  search.add_round(edit chosen, promising, :contrasting, :all, most)
+  search.add_round(edit chosen, promising, :sharing, :first, most)
+  search.add_round(edit chosen, promising, :sharing, :all, most)
   chosen
 }
