@@ -23,63 +23,61 @@ None.
     unless that's too long or has a control character.
 
 ## Other rules
+### Exercises
 - Practice words and pairs come from `words:` lines, and can always be sounded out. Sight words only
   help a sentence to qualify, and the sound has to be in one of its words that can be sounded out.
-- In a sentence, a `*` comes straight after each word with a unit that the named lessons don't teach.
-  With `new`, the highest lesson counts too.
-- Stars count toward a reply's 256 bytes, and not toward a sentence's 128.
-- A sight word is spelled in the language's units like any other, though they needn't be taught.
-- Words with the fewest units come first, and then the file's order decides. A repeat is dropped.
-- Pairs that differ in the sound itself come before pairs that have it in both words. Adding or
-  dropping a sound doesn't make a pair, and nor does swapping one for an apostrophe or a hyphen.
-- Within each of those two kinds, every family of words, such as all those like `_ala`, gives one pair
-  before any gives a second. Then each family in turn gives all that it has left. Two words make only
-  one pair, whichever is written first.
-- Sentences with the most words that practise the sound come first, and then the file's order decides.
-  One that would be sent as the very same text as an earlier one is dropped.
+- Words with the fewest units come first, and sentences with the most words that practise the sound.
+  Then the file's order decides.
+- A word is dropped if it has the same units as an earlier one. A sentence is only dropped if it would
+  be sent as the very same text.
+- Adding or dropping a sound doesn't make a pair. Two words make only one pair, whichever is first.
+- Among the pairs that differ in the sound itself, and again among those that have it in both words,
+  every family of words, such as all those like `_ala`, gives one pair before any gives a second. Then
+  each family in turn gives all that it has left. With `new`, the old pairs are left out before that.
+- `new` leaves out the highest lesson however often and wherever it was named. That lesson still
+  counts when the stars are placed.
+- A lesson's number that the file skips teaches nothing, and so with `new` it adds nothing.
+
+### Pages
 - A page that's too long loses its last word or pair, from the longer list, and a pair in a tie. What
-  it loses begins the next page. It always keeps its first word and its sentence, with every star. If
-  the stars leave no room for even one pair, the pairs wait for a page that has room.
+  it loses begins the next page, and pairs that the stars crowd out wait for a page that has room.
 - A page is the last if all that's left fits on it without `More`. Page 99 keeps no room for `More`.
-- A page's number may have any number of digits, and zeros in front.
-- `new` leaves out the highest lesson that was named, however often and wherever it was named. If the
-  file skips that number, it adds nothing.
-- A pair is new if either word is. The old pairs are left out before the rest are ordered, so every
-  family gives one new pair of a kind before any gives a second.
-- Every other refusal comes before `the last lesson adds nothing`, and that before `the last page is`.
+- Stars count toward a reply's 256 bytes, and not toward a sentence's 128.
+
+### Requests
 - If a request can be read in two ways, its sound is the later field. So the sound is `new` in both
-  `lug 1-8 new` and `lug 1-8 new page 2`.
-- An apostrophe or a hyphen in a word is a unit or part of one, and has to be taught. That goes for
-  a sentence's lone hyphens too, and for a single quote that isn't refused.
-- An apostrophe that stands alone in a sentence both opens and closes a quote, so it's refused. A bar
-  doesn't hide a quote, and in `'|ba` the apostrophe isn't part of the group `'b`.
-- A capital is never a sound of its own, and ‘ ’ ʹ ʻ ʼ ʽ ˈ and ꞌ are all the apostrophe.
-- A look-alike from another script, such as a Cyrillic `у` in `ny`, is another letter.
-- Each unit is its own sound, even if two are said alike, as Luganda's `l` and `r` are. A class that
-  was taught `nny` may read it without `ny`.
-- Groups that overlap in a word, as `nn` and `ny` do in `nnyo`, refuse the file until the educator
-  lists `nny` or adds a bar. So does a typed form in a word, until she writes `ŋ` or `ng|'`.
-- A run of a word with no bar that spells a listed group or a typed form, once the accents are left
-  off both, has to lie within one unit, or the file is refused. So listing only `áa` refuses `maama`.
-- An accent is any combining mark, and goes with the letter before it. `ɛ` and `ŋ` have none.
-- One spelling has to be split the same way throughout a file. A bar can't part a letter from its
-  accent.
-- A heading in a sentence may follow punctuation with no space, and a bar doesn't hide it. An
-  apostrophe or a hyphen is part of a word, so `sub-units:` isn't one.
-- A line that's refused for its `#` is listed for that alone. What comes before the `#` still counts
-  when the other lines are checked.
-- A file's lines may end with any of Unicode's line breaks. An empty file is a language with no sounds.
-- A bare `5` in a request is lesson 5 alone: a lesson is never taken as covered unless it was named.
-- An en dash or an em dash is a hyphen only in a request's lessons, and not in its language or sound.
-- No mark but `.`, `?`, `!` and the single character `…` is ignored in a request. Marks that stand
-  where the sound should, before an option, are taken for it, so `lug 1-8 ? new` has no such sound.
-- A request for a sound that its lessons haven't taught is refused.
-- A request that names a lesson past the last one is refused. A number that the file skips teaches
-  nothing.
+  `lug 1-8 new` and `lug 1-8 new page 2`. Closing marks that stand where the sound should, before an
+  option, are taken for it, so `lug 1-8 ? new` has no such sound.
+- No mark is ignored but the four that README.md lists, and a long dash isn't a hyphen in a request's
+  language or sound.
+- A number may have zeros in front, and a page's may have any number of digits.
+- A request is refused if it names a lesson past the last, or a sound that its lessons haven't taught.
+  Every other refusal comes before `the last lesson adds nothing`, and that before `the last page is`.
 - There's no reply to a datagram that's empty, too long or over the rate limit, that isn't UTF-8, that
   has a control character such as a tab or a line feed inside it, or that begins as a reply does.
-  Apart from its size, it's judged without its default ignorable characters.
-- A language's name is matched without those characters, in its file's name too. So the server doesn't
-  start if a name has nothing else, or if two names differ only by them.
-- A datagram counts toward the rate limit even if it isn't a request, unless it's too long.
-- Teachers don't prove who they are.
+  Each of those counts toward the rate limit, unless it's too long.
+
+### Spelling
+- Each unit is its own sound, even if two are said alike, as Luganda's `l` and `r` are.
+- A capital is never a sound of its own, and ‘ ’ ʹ ʻ ʼ ʽ ˈ and ꞌ are all the apostrophe.
+- An apostrophe or a hyphen in a word is a unit or part of one, and has to be taught. That goes for
+  a sentence's lone hyphens too, and for a single quote that isn't refused.
+- A sight word is spelled in the language's units like any other, though they needn't be taught.
+- Groups that overlap in a word, as `nn` and `ny` do in `nnyo`, refuse the file until the educator
+  lists `nny` or adds a bar. One spelling has to be split the same way throughout a file.
+- An accent is any combining mark, and goes with the letter before it, which a bar can't part it from.
+  `ɛ` and `ŋ` have none.
+- Letters that differ from a group or a typed form only by accents are accepted if they lie within one
+  unit. The accents may be on the group, so listing only `áa` refuses `maama`.
+
+### Files
+- Only a file whose name ends with `.txt`, in any capitals, is a language. The server doesn't start if
+  a name has nothing but invisible characters, or if two names differ only by them.
+- A file's lines may end with any of Unicode's line breaks. An empty file is a language with no sounds.
+- An apostrophe that stands alone in a sentence both opens and closes a quote, so it's refused. A bar
+  doesn't hide a quote, and in `'|ba` the apostrophe isn't part of the group `'b`.
+- A heading in a sentence may follow punctuation with no space, and a bar doesn't hide it. An
+  apostrophe or a hyphen is part of a word, so `sub-units:` isn't one.
+- The mistakes in a file's units are listed first, then those in its typed forms, and then the rest by
+  line. A line that's refused for its `#` is listed among the rest, and for that alone. What comes
+  before the `#` still counts when the other lines are checked.
