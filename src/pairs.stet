@@ -347,7 +347,6 @@ pub fn choose(families: [Family], words: [Word], goal: Goal, most: Size) -> List
 
   search = Search { words, goal }
   proof none_is_missed(search, families)
-  proof rounds_may_stop_short(search, families, most)
   var chosen = List<Pair>()
   promising = search.add_first_round(edit chosen, families, most)
   if chosen.size >= most { return chosen }

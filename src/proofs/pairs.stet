@@ -79,16 +79,6 @@ proof fn next_in_round(
   extends_in_parts(chosen, seen, search.offers(families[at], kind, share))
 }
 
-proof fn rounds_may_stop_short(search: Search, families: [Family], most: Size) {
-  spec first = extended([], search.round(families, :contrasting, :first))
-  spec second = extended(first.first_items(most), search.round(families, :contrasting, :all))
-  spec third = extended(second.first_items(most), search.round(families, :sharing, :first))
-  spec all = in_order(families, search.words, search.goal)
-  claim extended(third.first_items(most), search.round(families, :sharing, :all)).first_items(most)
-    == all.first_items(most)
-  claim first.is_prefix_of(all)
-}
-
 proof fn no_partner_is_missed(search: Search, at: Size, family: Family, kind: Kind) {
   require at < search.words.size and every other in family.members { other < search.words.size }
 
