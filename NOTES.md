@@ -55,7 +55,7 @@ None.
   Every other refusal comes before `the last lesson adds nothing`, and that before `the last page is`.
 - There's no reply to a datagram that's empty, too long or over the rate limit, that isn't UTF-8, that
   has a control character such as a tab or a line feed inside it, or that begins as a reply does.
-  Each of those counts toward the rate limit, unless it's too long.
+  A datagram counts toward the rate limit even if it isn't a request, unless it's too long.
 
 ### Spelling
 - Each unit is its own sound, even if two are said alike, as Luganda's `l` and `r` are.

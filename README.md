@@ -93,7 +93,7 @@ with 2, so mend them and start it again. These four things matter most, in this 
 - **A lost line break** goes unnoticed after a comment, or where it joins two words, as in
   `taatawords: lima`.
 - **A `#` between spaces ends a sentence,** so `Taata # 1 alima.` is sent as `Taata`.
-- **A single quote that could be part of a group is read that way.** Where `'b` is a group, the quotes
+- **Single quotes go unnoticed if the first could begin a group.** Where `'b` is a group, the quotes
   in `‘Ba gang’` are read as part of the words.
 
 ### What a file may have
@@ -209,7 +209,7 @@ forms and replies that have to be fitted. Each page is compared, with and withou
 | protocol | answering one datagram, and the main claims about a reply |
 | request, reply | reading a request, and writing a reply that fits |
 | loading, language_file, language | the educators' files |
-| characters | which characters count as the same, and what else the proofs take on trust |
+| characters | which characters count as the same, and which are letters or punctuation |
 | spelling, spelling/ | words, the alphabet, splitting words into units, and groups that accents hide |
 | sentence, lessons | reading, refusing and starring a sentence, and what a class knows |
 | exercise, pairs, pages | choosing what to send, sharing it out among pages, and picking the one asked for |
